@@ -1,0 +1,67 @@
+// A histogram of a key's latest idle gaps.
+//
+// Each bin is 5% longer than the one before, so a pattern of seconds and a pattern of days are both
+// seen in the same detail, with no range to configure.
+
+pub type Span = Duration where it >= 0s
+
+// Bin i holds the gaps from edges[i] up to, but not including, edges[i + 1].
+const edges: List<Duration> = make_edges()
+
+fn make_edges() -> List<Duration> {
+  longest = MonotonicTime.distant_future() - MonotonicTime.distant_past()
+  var found: List<Duration> = [0s], edge = 1ms
+  while edge < longest {
+    found.push(edge)
+    edge += edge / 20
+  }
+
+  found + [longest]
+}
+
+// The longest gap that a Duration can hold has no edge above it, and so joins the last bin.
+fn bin_index(gap: Span) -> u16 {
+  u16(edges[1..edges.size - 1].partition_point(edge => edge <= gap))
+}
+
+pub type Bin { index: u16, pub readonly count: u32 }
+
+pub fn Bin.start(self) -> Duration { edges[@index] }
+
+pub fn Bin.end(self) -> Duration { edges[Int(@index) + 1] }
+
+pub type Capacity = u32 where it >= 1
+
+pub type Histogram {
+  pub readonly bins: List<Bin> = [],  // Only those that hold a gap, with the shortest first.
+  recent: Deque<u16> = Deque(),       // The bin of each gap, with the oldest first.
+}
+
+pub fn Histogram.new() -> Histogram { Histogram {} }
+
+pub fn Histogram.gap_count(self) -> Size { @recent.size }
+
+// Records a gap. A full histogram drops its oldest, so that it follows a pattern that changes.
+pub fn Histogram.record(edit self, gap: Span, capacity: Capacity) {
+  claim if (old self).gap_count() <= capacity {
+    @gap_count() == min((old self).gap_count() + 1, capacity)
+  }
+
+  if @recent.size >= capacity and @recent.pop_front() is some(oldest) { @remove(oldest) }
+  index = bin_index(gap)
+  @recent.push_back(index)
+  at = @position(index)
+  if @bins.get(at)?.index == index {
+    @bins[at].count += 1
+  } else {
+    @bins.insert(at, Bin { index, count: 1 })
+  }
+}
+
+fn Histogram.remove(edit self, index: u16) {
+  at = @position(index)
+  @bins[at].count -= 1
+  if @bins[at].count == 0 { _ = @bins.remove(at) }
+}
+
+fn Histogram.position(self, index: u16) -> Int { @bins.partition_point(bin => bin.index < index) }
