@@ -1,0 +1,101 @@
+import random
+
+fn histogram_of(gaps: [Duration]) -> Histogram {
+  var histogram = Histogram.new()
+  for gap in gaps { histogram.record(gap, 1000) }
+  histogram
+}
+
+fn plan_of(gaps: [Duration], startup: Span = 2s) -> Plan {
+  plan_for(histogram_of(gaps), startup, Settings {})
+}
+
+// Whether a use that comes after this gap finds its resource ready.
+fn Plan.is_warm_after(self, gap: Duration, startup: Duration = 2s) -> Bool {
+  if @pause is some(pause) and pause.unload_after <= gap < pause.preload_after + startup {
+    return false
+  }
+
+  gap < @expire_after
+}
+
+test "the default policy lasts until the tenth gap" {
+  expect plan_of(List.filled(each(0..10), 1h)) == Plan { policy: :default, expire_after: 10m }
+  expect plan_of(List.filled(10, 1h)).policy == :learned
+}
+
+test "a periodic key is unloaded at once, and is ready shortly before its next use" {
+  period = each(1m, 1h, 24h, 24h * 365)
+  plan = plan_of(List.filled(10, period))
+  pause = plan.pause else panic("no pause")
+  expect pause.unload_after == 10s
+  expect period * 3 / 4 < pause.preload_after < period - 2s
+  expect period < plan.expire_after < period * 5 / 4
+}
+
+test "a slower start is preloaded that much earlier" {
+  quick = plan_of(List.filled(10, 1h), 1s).pause else panic("no pause")
+  slow = plan_of(List.filled(10, 1h), 61s).pause else panic("no pause")
+  expect quick.preload_after - slow.preload_after == 1m
+}
+
+test "a resource stays loaded if its pause would be shorter than its start" {
+  plan = plan_of(List.filled(10, 2m), 50s)
+  expect plan.policy == :learned and plan.pause is none and plan.is_warm_after(2m)
+}
+
+test "a key that's used in bursts stays loaded through a burst, and pauses between them" {
+  plan = plan_of(List.filled_by(40, at => if at % 4 == 3 { 1h } else { 2m }))
+  expect plan.is_warm_after(2m) and plan.is_warm_after(1h)
+  expect not plan.is_warm_after(3m) and not plan.is_warm_after(45m)
+}
+
+test "one early gap and one outage don't spoil a pattern" {
+  expect plan_of(List.filled(10, 1h) + [20m, 90h]) == plan_of(List.filled(12, 1h))
+}
+
+test "a job that sometimes skips a run is ready for either run" {
+  plan = plan_of(List.filled_by(20, at => if at % 10 == 0 { 2h } else { 1h }))
+  expect plan.is_warm_after(1h) and plan.is_warm_after(2h) and not plan.is_warm_after(30m)
+}
+
+test "gaps that are spread evenly get a plain keep-alive" {
+  plan = plan_of(List.filled_by(30, at => 2m * at))
+  expect plan == Plan { policy: :irregular, expire_after: 20m }
+}
+
+test "uses that come at random are seldom taken for a pattern" {
+  (gap_count, most_mistakes) = each((10, 200), (20, 100), (50, 10), (100, 2))
+  var rng = random.new(1), mistakes = 0
+  for _ in 0..1000 {
+    gaps = List.filled_by(gap_count, _ => {
+      Duration.from_float_seconds(-600.0 * (1.0 - rng.float()).ln()) else panic("not finite")
+    })
+
+    if plan_of(gaps).policy == :learned { mistakes += 1 }
+  }
+
+  expect mistakes <= most_mistakes
+}
+
+// The generated gaps are moved away from zero, and repeated, so that many have a pattern.
+test "a learned plan is warm for all but the outliers" (minutes: List<u8>, seconds: u8) {
+  offset = each(0s, 3h)
+  gaps = minutes.flat_map(count => List.filled(Int(count) % 3 + 1, offset + 1m * count))
+  startup = Duration.from_seconds(seconds)
+  plan = plan_of(gaps, startup)
+  if plan.policy != :learned { return }
+
+  outliers = (gaps.size + 10) / 20
+  expect gaps.count(gap => gap >= plan.expire_after) <= outliers
+  expect gaps.count(gap => gap < plan.expire_after and not plan.is_warm_after(gap, startup))
+    <= outliers
+}
+
+test "a plan's times are in order" (gaps: List<Span>, startup: Span, settings: Settings) {
+  plan = plan_for(histogram_of(gaps.flat_map(gap => List.filled(4, gap))), startup, settings)
+  expect plan.expire_after >= 0s
+  if plan.pause is some(pause) {
+    expect 0s <= pause.unload_after < pause.preload_after <= plan.expire_after
+  }
+}
