@@ -1,0 +1,104 @@
+// The record of what's loaded, what's in use and how each use began. It makes no decisions.
+
+import ./histogram { Span }
+
+// How a use found its resource.
+pub type Start = warm | loading | cold
+
+pub data Counts { warm: Size = 0, loading: Size = 0, cold: Size = 0 }
+
+// Stands for one use of a resource, from its beginning to its end.
+pub type Use<K: Key + Copy + Owned> {
+  pub readonly key: K,
+  pub readonly start: Start,
+  // How many uses began before this one.
+  pub readonly number: Size,
+}
+
+type Loaded { size: Size, ready_at: MonotonicTime }
+
+pub type Pool<K: Key + Copy + Owned> {
+  loaded: Map<K, Loaded>,
+  // The numbers of the uses that haven't ended. A key with none has no entry.
+  open: Map<K, Set<Int>>,
+  // Uses are never refused, so this is wide enough for any number of the largest size.
+  pub readonly space_used: i128,
+  pub readonly use_count: Size,
+  pub readonly counts: Counts,
+}
+  claim @space_used == @loaded.values().sum(resource => resource.size)
+  claim @use_count == @counts.warm + @counts.loading + @counts.cold
+
+pub fn Pool.new() -> Pool<K> {
+  Pool { loaded: Map(), open: Map(), space_used: 0, use_count: 0, counts: Counts {} }
+}
+
+// Whether the resource takes up space, as it does from the moment that its load begins.
+pub fn Pool.is_loaded(self, key: K) -> Bool { @loaded.has(key) }
+
+pub fn Pool.is_in_use(self, key: K) -> Bool { @open.has(key) }
+
+pub fn Pool.is_open(self, use: Use<K>) -> Bool {
+  @open.get(use.key) is some(numbers) and numbers.has(use.number)
+}
+
+// Counts a use. If it's cold, its resource begins to load.
+pub fn Pool.begin_use(edit self, key: K, size: Size, startup: Span, now: MonotonicTime) -> Use<K> {
+  claim result.key == key and @is_open(result) and @is_loaded(key)
+  claim result.start == (old self).start_at(key, now)
+  claim is_counted_once(old @counts, @counts, result.start)
+
+  var start = Start.cold, ready_at = now + startup
+  if @loaded.get(key) is some(resource) {
+    start = if resource.ready_at <= now { :warm } else { :loading }
+    ready_at = resource.ready_at
+  }
+
+  @hold(key, Loaded { size, ready_at })
+  match start {
+    :warm => @counts.warm += 1
+    :loading => @counts.loading += 1
+    :cold => @counts.cold += 1
+  }
+
+  number = @use_count
+  @use_count += 1
+  @open.get_or_insert(key, Set()).add(number)
+  Use { key, start, number }
+}
+
+pub fn Pool.end_use(edit self, use: Use<K>) {
+  require @is_open(use)
+  claim not @is_open(use)
+
+  @open[use.key].swap_remove(use.number)
+  if @open[use.key].is_empty() { @open.swap_remove(use.key) }
+}
+
+pub fn Pool.preload(edit self, key: K, size: Size, ready_at: MonotonicTime) {
+  @hold(key, Loaded { size, ready_at })
+}
+
+// Frees a resource's space, and returns false if it wasn't loaded.
+pub fn Pool.release(edit self, key: K) -> Bool {
+  resource = @loaded.swap_remove(key) else return false
+  @space_used -= resource.size
+  true
+}
+
+fn Pool.hold(edit self, key: K, resource: Loaded) {
+  if @loaded.put(key, resource) is some(earlier) { @space_used -= earlier.size }
+  @space_used += resource.size
+}
+
+// What a use that began at this time would find.
+pub spec fn Pool.start_at(self, key: K, now: MonotonicTime) -> Start {
+  resource = @loaded.get(key) else return :cold
+  if now < resource.ready_at { :loading } else { :warm }
+}
+
+pub spec fn is_counted_once(before: Counts, after: Counts, start: Start) -> Bool {
+  after.warm == before.warm + (if start == :warm { 1 } else { 0 })
+    and after.loading == before.loading + (if start == :loading { 1 } else { 0 })
+    and after.cold == before.cold + (if start == :cold { 1 } else { 0 })
+}
