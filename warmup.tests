@@ -1,0 +1,77 @@
+type Actions = List<Action<Text>>
+
+fn at(time: Duration) -> MonotonicTime { MonotonicTime.distant_past() + time }
+
+// Makes a use that ends as soon as it begins, and returns the actions of both calls.
+fn touch(
+  edit planner: Planner<Text>,
+  key: Text,
+  time: Duration,
+  size: Size = 10,
+  startup: Span = 2s,
+) -> Actions {
+  (use, actions) = planner.begin_use(key, size, startup, at(time))
+  actions + planner.end_use(use, at(time))
+}
+
+// Gives a key ten gaps of an hour, with the last use at 10h.
+fn train_hourly(edit planner: Planner<Text>, key: Text) {
+  for hour in 0..=10 { _ = touch(edit planner, key, 1h * hour) }
+}
+
+test "a new key is loaded, and kept for the default time" {
+  var planner = Planner<Text>.new()
+  expect planner.plan("a") == Plan { policy: :default, expire_after: 10m }
+  expect touch(edit planner, "a", 0s) == [:load("a")]
+  expect planner.next_wake() == at(10m)
+  expect planner.advance(at(10m - 1us)) == []
+  expect planner.advance(at(10m)) == [:unload("a")]
+  expect planner.space_used() == 0
+}
+
+test "uses are counted as cold, still loading and warm" {
+  var planner = Planner<Text>.new()
+  for time in [0s, 1s, 2s, 9m] { _ = touch(edit planner, "a", time) }
+  expect planner.counts() == Counts { warm: 2, loading: 1, cold: 1 }
+}
+
+test "a resource stays loaded for as long as any of its uses lasts" {
+  var planner = Planner<Text>.new()
+  _ = touch(edit planner, "a", 0s)
+  (long, _) = planner.begin_use("a", 10, 2s, at(1m))
+  expect touch(edit planner, "a", 2m) == []
+  expect planner.advance(at(100h)) == [] and planner.next_wake() is none
+  expect planner.end_use(long, at(100h)) == []
+  expect planner.next_wake() == at(100h + 10m)
+  expect planner.gap_count("a") == 1
+}
+
+test "ending a use twice doesn't end another" {
+  var planner = Planner<Text>.new()
+  (first, _) = planner.begin_use("a", 10, 2s, at(0s))
+  _ = planner.begin_use("a", 10, 2s, at(0s))
+  _ = planner.end_use(first, at(1s))
+  expect planner.end_use(first, at(2s)) fails AlreadyEnded {}
+  expect planner.is_in_use("a")
+}
+
+test "a use is warm if its unload was overdue, since nobody has unloaded it" {
+  var planner = Planner<Text>.new()
+  _ = touch(edit planner, "a", 0s)
+  expect touch(edit planner, "a", 1h) == []
+  expect planner.counts().warm == 1
+}
+
+test "a time that's out of order counts as the latest one" {
+  var planner = Planner<Text>.new()
+  _ = touch(edit planner, "a", 1h)
+  _ = touch(edit planner, "a", 0s)
+  expect planner.next_wake() == at(1h + 10m)
+}
+
+test "an hourly key is unloaded soon after its use" {
+  var planner = Planner<Text>.new()
+  train_hourly(edit planner, "a")
+  expect planner.plan("a").policy == :learned
+  expect planner.advance(at(10h + 10s)) == [:unload("a")]
+}
