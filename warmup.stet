@@ -26,8 +26,8 @@ pub type Start = pool.Start
 pub type Counts = pool.Counts
 pub type Use<K: Key + Copy + Owned> = pool.Use<K>
 
-// A load is for a use that's waiting.
-pub type Action<K> = load(K) | unload(K)
+// A load is for a use that's waiting, and a preload is for one that's expected.
+pub type Action<K> = load(K) | preload(K) | unload(K)
 
 // The use has already been ended.
 pub data AlreadyEnded {}
@@ -37,6 +37,7 @@ AlreadyEnded is Shown {
 }
 
 pub type Planner<K: Key + Copy + Owned> {
+  pub readonly budget: Size,
   settings: Settings,
   // The latest time that any call has given.
   now: MonotonicTime,
@@ -46,8 +47,10 @@ pub type Planner<K: Key + Copy + Owned> {
   timers: KeyedQueue<K, MonotonicTime>,
 }
 
-pub fn Planner.new(settings: Settings = Settings {}) -> Planner<K> {
+// The budget is in the same unit as the sizes that you report, such as bytes or connections.
+pub fn Planner.new(budget: Size, settings: Settings = Settings {}) -> Planner<K> {
   Planner {
+    budget,
     settings,
     now: MonotonicTime.distant_past(),
     pool: Pool.new(),
@@ -71,8 +74,9 @@ pub fn Planner.begin_use(
   use = @pool.begin_use(key, size, startup, @now)
 
   var actions = List<Action<K>>()
-  @run_timers(edit actions)
+  wanted = @run_timers(edit actions)
   if use.start == :cold { actions.push(:load(key)) }
+  @preload_all(wanted, edit actions)
   (use, actions)
 }
 
@@ -94,7 +98,8 @@ pub fn Planner.end_use(edit self, use: Use<K>, now: MonotonicTime) -> List<Actio
 pub fn Planner.advance(edit self, now: MonotonicTime) -> List<Action<K>> {
   @now = max(@now, now)
   var actions = List<Action<K>>()
-  @run_timers(edit actions)
+  wanted = @run_timers(edit actions)
+  @preload_all(wanted, edit actions)
   actions
 }
 
@@ -135,19 +140,41 @@ fn Planner.learn_from_use(edit self, key: K, size: Size, startup: Span) {
   known.plan = planning.plan_for(known.gaps, startup, @settings)
 }
 
-// Moves each key whose timer is due into the stage that it has reached.
-fn Planner.run_timers(edit self, edit actions: List<Action<K>>) {
+// Moves each key whose timer is due into the stage that it has reached, and returns those that are
+// due to be preloaded.
+fn Planner.run_timers(edit self, edit actions: List<Action<K>>) -> List<K> {
+  var wanted = List<K>()
   for key in @timers.keys_up_to(@now) {
     match @histories[key].stage_at(@now) {
-      :kept(until) | :awaited(until) => @timers.set(key, until)
+      :kept(until) => @timers.set(key, until)
       :paused(until) => {
         @unload(key, edit actions)
         @timers.set(key, until)
+      }
+      :awaited(until) => if @pool.is_loaded(key) {
+        @timers.set(key, until)
+      } else {
+        wanted.push(key)
       }
       :expired => {
         @unload(key, edit actions)
         @timers.remove(key)
       }
+    }
+  }
+
+  wanted
+}
+
+fn Planner.preload_all(edit self, keys: [K], edit actions: List<Action<K>>) {
+  for key in keys {
+    known = @histories[key]
+    if @pool.space_used + known.size <= @budget {
+      @pool.preload(key, known.size, @now + known.startup)
+      actions.push(:preload(key))
+      @timers.set(key, known.expiry())
+    } else {
+      @timers.set(key, known.next_try(@now))
     }
   }
 }

@@ -20,7 +20,7 @@ fn train_hourly(edit planner: Planner<Text>, key: Text) {
 }
 
 test "a new key is loaded, and kept for the default time" {
-  var planner = Planner<Text>.new()
+  var planner = Planner<Text>.new(100)
   expect planner.plan("a") == Plan { policy: :default, expire_after: 10m }
   expect touch(edit planner, "a", 0s) == [:load("a")]
   expect planner.next_wake() == at(10m)
@@ -30,13 +30,13 @@ test "a new key is loaded, and kept for the default time" {
 }
 
 test "uses are counted as cold, still loading and warm" {
-  var planner = Planner<Text>.new()
+  var planner = Planner<Text>.new(100)
   for time in [0s, 1s, 2s, 9m] { _ = touch(edit planner, "a", time) }
   expect planner.counts() == Counts { warm: 2, loading: 1, cold: 1 }
 }
 
 test "a resource stays loaded for as long as any of its uses lasts" {
-  var planner = Planner<Text>.new()
+  var planner = Planner<Text>.new(100)
   _ = touch(edit planner, "a", 0s)
   (long, _) = planner.begin_use("a", 10, 2s, at(1m))
   expect touch(edit planner, "a", 2m) == []
@@ -47,7 +47,7 @@ test "a resource stays loaded for as long as any of its uses lasts" {
 }
 
 test "ending a use twice doesn't end another" {
-  var planner = Planner<Text>.new()
+  var planner = Planner<Text>.new(100)
   (first, _) = planner.begin_use("a", 10, 2s, at(0s))
   _ = planner.begin_use("a", 10, 2s, at(0s))
   _ = planner.end_use(first, at(1s))
@@ -56,22 +56,64 @@ test "ending a use twice doesn't end another" {
 }
 
 test "a use is warm if its unload was overdue, since nobody has unloaded it" {
-  var planner = Planner<Text>.new()
+  var planner = Planner<Text>.new(100)
   _ = touch(edit planner, "a", 0s)
   expect touch(edit planner, "a", 1h) == []
   expect planner.counts().warm == 1
 }
 
 test "a time that's out of order counts as the latest one" {
-  var planner = Planner<Text>.new()
+  var planner = Planner<Text>.new(100)
   _ = touch(edit planner, "a", 1h)
   _ = touch(edit planner, "a", 0s)
   expect planner.next_wake() == at(1h + 10m)
 }
 
-test "an hourly key is unloaded soon after its use" {
-  var planner = Planner<Text>.new()
+test "an hourly key is unloaded, preloaded, and then expires if its use doesn't come" {
+  var planner = Planner<Text>.new(100)
   train_hourly(edit planner, "a")
-  expect planner.plan("a").policy == :learned
   expect planner.advance(at(10h + 10s)) == [:unload("a")]
+  expect planner.advance(at(10h + 50m)) == []
+  expect planner.advance(at(10h + 55m)) == [:preload("a")]
+  expect planner.advance(at(11h + 5m)) == []
+  expect planner.advance(at(11h + 10m)) == [:unload("a")]
+  expect planner.advance(at(12h)) == []
+}
+
+test "a preloaded resource is warm once its startup time has passed" {
+  var planner = Planner<Text>.new(100)
+  train_hourly(edit planner, "a")
+  _ = planner.advance(at(10h + 10s))
+  _ = planner.advance(at(10h + 55m))
+  (delay, start) = each((1s, Start.loading), (2s, Start.warm))
+  (use, actions) = planner.begin_use("a", 10, 2s, at(10h + 55m + delay))
+  expect use.start == start and actions == []
+}
+
+test "a late call skips a pause or a preload that it has missed" {
+  var missed_pause = Planner<Text>.new(100), missed_preload = Planner<Text>.new(100)
+  train_hourly(edit missed_pause, "a")
+  expect missed_pause.advance(at(10h + 55m)) == [] and missed_pause.is_loaded("a")
+
+  train_hourly(edit missed_preload, "a")
+  _ = missed_preload.advance(at(10h + 10s))
+  expect missed_preload.advance(at(12h)) == [] and not missed_preload.is_loaded("a")
+}
+
+test "a preload may fill the budget, but not exceed it" {
+  var planner = Planner<Text>.new(100)
+  train_hourly(edit planner, "a")
+  size = each(90, 91)
+  _ = planner.begin_use("b", size, 2s, at(10h + 1m))
+  expect planner.advance(at(10h + 55m)) == if size == 90 { [:preload("a")] } else { [] }
+}
+
+test "a preload that finds no room is tried again" {
+  var planner = Planner<Text>.new(100)
+  train_hourly(edit planner, "a")
+  _ = planner.begin_use("b", 100, 2s, at(10h + 1m))
+  expect planner.advance(at(10h + 54m)) == []
+  _ = planner.begin_use("b", 50, 2s, at(10h + 55m))
+  wake = planner.next_wake() else panic("nothing is planned")
+  expect wake < at(10h + 57m) and planner.advance(wake) == [:preload("a")]
 }

@@ -3,6 +3,9 @@
 import ./histogram { Histogram, Span }
 import ./planning { Plan, Settings }
 
+// A preload that finds no room is tried this many times, spread over the time until its expiry.
+const preload_tries = 8
+
 pub data History {
   gaps: Histogram,
   plan: Plan,
@@ -28,8 +31,10 @@ pub fn History.new(settings: Settings, now: MonotonicTime) -> History {
   }
 }
 
+pub fn History.expiry(self) -> MonotonicTime { @idle_since + @plan.expire_after }
+
 pub fn History.stage_at(self, now: MonotonicTime) -> Stage {
-  expiry = @idle_since + @plan.expire_after
+  expiry = @expiry()
   if now >= expiry { return :expired }
   pause = @plan.pause else return :kept(expiry)
   unload_at = @idle_since + pause.unload_after
@@ -41,4 +46,11 @@ pub fn History.stage_at(self, now: MonotonicTime) -> Stage {
   } else {
     :awaited(expiry)
   }
+}
+
+// When to try again after a preload has found no room. After the last try, it's the expiry.
+pub fn History.next_try(self, now: MonotonicTime) -> MonotonicTime {
+  pause = @plan.pause else panic("only a plan with a pause has a preload")
+  interval = (@plan.expire_after - pause.preload_after) / preload_tries + 1us
+  min(now + interval, @expiry())
 }
