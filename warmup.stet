@@ -11,13 +11,11 @@ import ./src/history { History }
 import ./src/keyed_queue { KeyedQueue }
 import ./src/planning
 import ./src/pool { Pool }
+import ./src/ranking { Ranking }
 
-pub type Percent = planning.Percent
-
-pub type Capacity = histogram.Capacity
-
-// A Duration that isn't negative.
-pub type Span = histogram.Span
+pub type Span = histogram.Span          // A Duration that isn't negative.
+pub type Capacity = histogram.Capacity  // A u32 that's at least 1.
+pub type Percent = planning.Percent     // An Int from 0 to 100.
 pub type Settings = planning.Settings
 pub type Plan = planning.Plan
 pub type Pause = planning.Pause
@@ -45,6 +43,8 @@ pub type Planner<K: Key + Copy + Owned> {
   histories: Map<K, History>,
   // When each idle key next needs attention.
   timers: KeyedQueue<K, MonotonicTime>,
+  // The resources that may be unloaded to make room.
+  ranking: Ranking<K>,
 }
 
 // The budget is in the same unit as the sizes that you report, such as bytes or connections.
@@ -56,6 +56,7 @@ pub fn Planner.new(budget: Size, settings: Settings = Settings {}) -> Planner<K>
     pool: Pool.new(),
     histories: Map(),
     timers: KeyedQueue.new(),
+    ranking: Ranking.new(),
   }
 }
 
@@ -70,11 +71,13 @@ pub fn Planner.begin_use(
 ) -> (Use<K>, List<Action<K>>) {
   @now = max(@now, now)
   @timers.remove(key)
+  @ranking.remove(key)
   @learn_from_use(key, size, startup)
   use = @pool.begin_use(key, size, startup, @now)
 
   var actions = List<Action<K>>()
   wanted = @run_timers(edit actions)
+  @shed_excess(edit actions)
   if use.start == :cold { actions.push(:load(key)) }
   @preload_all(wanted, edit actions)
   (use, actions)
@@ -99,6 +102,7 @@ pub fn Planner.advance(edit self, now: MonotonicTime) -> List<Action<K>> {
   @now = max(@now, now)
   var actions = List<Action<K>>()
   wanted = @run_timers(edit actions)
+  @shed_excess(edit actions)
   @preload_all(wanted, edit actions)
   actions
 }
@@ -135,6 +139,7 @@ fn Planner.learn_from_use(edit self, key: K, size: Size, startup: Span) {
     known.gaps.record(@now - known.idle_since, @settings.max_gaps)
   }
 
+  known.latest_use = @pool.use_count
   known.size = size
   known.startup = startup
   known.plan = planning.plan_for(known.gaps, startup, @settings)
@@ -146,15 +151,11 @@ fn Planner.run_timers(edit self, edit actions: List<Action<K>>) -> List<K> {
   var wanted = List<K>()
   for key in @timers.keys_up_to(@now) {
     match @histories[key].stage_at(@now) {
-      :kept(until) => @timers.set(key, until)
+      :awaited(_) if not @pool.is_loaded(key) => wanted.push(key)
+      :kept(until) | :awaited(until) => @keep(key, until)
       :paused(until) => {
         @unload(key, edit actions)
         @timers.set(key, until)
-      }
-      :awaited(until) => if @pool.is_loaded(key) {
-        @timers.set(key, until)
-      } else {
-        wanted.push(key)
       }
       :expired => {
         @unload(key, edit actions)
@@ -166,19 +167,48 @@ fn Planner.run_timers(edit self, edit actions: List<Action<K>>) -> List<K> {
   wanted
 }
 
+// Unloads idle resources until the rest fit the budget, or until only those in use are left.
+fn Planner.shed_excess(edit self, edit actions: List<Action<K>>) {
+  excess = @pool.space_used - @budget
+  if excess <= 0 { return }
+  for key in @ranking.lowest(@histories, @now, excess).keys { @unload(key, edit actions) }
+}
+
+// The best goes first, so that no preload displaces another from the same call.
 fn Planner.preload_all(edit self, keys: [K], edit actions: List<Action<K>>) {
-  for key in keys {
-    known = @histories[key]
-    if @pool.space_used + known.size <= @budget {
-      @pool.preload(key, known.size, @now + known.startup)
-      actions.push(:preload(key))
-      @timers.set(key, known.expiry())
-    } else {
-      @timers.set(key, known.next_try(@now))
-    }
+  var ranked = keys.map(key => (ranking.rank_of(@histories[key], @now), key))
+  ranked.sort_by(candidate => candidate.0)
+  for ((saving, _), key) in reverse ranked { @try_preload(key, saving, edit actions) }
+}
+
+fn Planner.try_preload(edit self, key: K, saving: Duration, edit actions: List<Action<K>>) {
+  size = @histories[key].size
+  @displace(@pool.space_used + size - @budget, saving, edit actions)
+  if @pool.space_used + size > @budget {
+    @timers.set(key, @histories[key].next_try(@now))
+    return
   }
+
+  @pool.preload(key, size, @now + @histories[key].startup)
+  actions.push(:preload(key))
+  @keep(key, @histories[key].expiry())
+}
+
+// Frees space for a preload, if the resources that would go are together expected to save less.
+fn Planner.displace(edit self, space: i128, saving: Duration, edit actions: List<Action<K>>) {
+  if space <= 0 { return }
+  lowest = @ranking.lowest(@histories, @now, space, saving)
+  if lowest.space < space or lowest.saving >= saving { return }
+  for key in lowest.keys { @unload(key, edit actions) }
+}
+
+// The timer stays if the resource is unloaded to make room, so it isn't loaded again in this stage.
+fn Planner.keep(edit self, key: K, until: MonotonicTime) {
+  @timers.set(key, until)
+  if @pool.is_loaded(key) and @histories[key].size > 0 { @ranking.review(key, @now) }
 }
 
 fn Planner.unload(edit self, key: K, edit actions: List<Action<K>>) {
+  @ranking.remove(key)
   if @pool.release(key) { actions.push(:unload(key)) }
 }

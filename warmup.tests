@@ -117,3 +117,82 @@ test "a preload that finds no room is tried again" {
   wake = planner.next_wake() else panic("nothing is planned")
   expect wake < at(10h + 57m) and planner.advance(wake) == [:preload("a")]
 }
+
+test "a cold use unloads what saves the least, and no more than it needs" {
+  var planner = Planner<Text>.new(100)
+  _ = touch(edit planner, "slow", 0s, 40, 9s)
+  _ = touch(edit planner, "quick", 1s, 30, 1s)
+  _ = touch(edit planner, "middling", 2s, 30, 5s)
+  expect touch(edit planner, "new", 3s, 50) == [:unload("quick"), :unload("middling"), :load("new")]
+}
+
+test "of two that save the same, the one used longer ago goes first" {
+  var planner = Planner<Text>.new(20)
+  for key in ["a", "b", "a"] { _ = touch(edit planner, key, 0s) }
+  expect touch(edit planner, "c", 0s) == [:unload("b"), :load("c")]
+}
+
+test "a resource that takes no space isn't unloaded to make room" {
+  var planner = Planner<Text>.new(10)
+  _ = touch(edit planner, "empty", 0s, 0, 0s)
+  _ = touch(edit planner, "a", 0s)
+  expect touch(edit planner, "b", 0s) == [:unload("a"), :load("b")]
+}
+
+test "uses may go over the budget, and the excess is unloaded when they end" {
+  var planner = Planner<Text>.new(100)
+  (first, _) = planner.begin_use("a", 80, 9s, at(0s))
+  (_, actions) = planner.begin_use("b", 80, 1s, at(0s))
+  expect actions == [:load("b")] and planner.space_used() == 160
+  expect planner.end_use(first, at(1m)) == [:unload("a")]
+}
+
+test "a key's rank falls as its use becomes less likely" {
+  var planner = Planner<Text>.new(20), time = 0s
+  for minutes in 0..=15 {
+    time += 1m * minutes
+    _ = touch(edit planner, "irregular", time, 10, 10s)
+  }
+
+  // These are new, so they have an even chance and save 3s each.
+  _ = touch(edit planner, "a", time, 10, 6s)
+  expect touch(edit planner, "b", time + 9m, 10, 6s) == [:unload("a"), :load("b")]
+  expect touch(edit planner, "c", time + 17m, 10, 6s) == [:unload("irregular"), :load("c")]
+}
+
+test "a preload displaces others only if it saves more than all of them" {
+  var planner = Planner<Text>.new(10)
+  train_hourly(edit planner, "a")  // It saves ten elevenths of 2s.
+  startup = each(1.8s, 1.9s)       // Each of these saves half.
+  for key in ["b", "c"] { _ = touch(edit planner, key, 10h + 50m, 5, startup) }
+  expect planner.advance(at(10h + 55m))
+    == if startup == 1.8s { [:unload("b"), :unload("c"), :preload("a")] } else { [] }
+}
+
+test "nothing is unloaded for a preload that still wouldn't fit" {
+  var planner = Planner<Text>.new(10)
+  train_hourly(edit planner, "a")
+  _ = planner.begin_use("busy", 1, 0s, at(10h + 50m))
+  _ = touch(edit planner, "b", 10h + 50m, 5, 0s)
+  expect planner.advance(at(10h + 55m)) == []
+}
+
+test "of two preloads that are due together, the one that saves more gets the room" {
+  var planner = Planner<Text>.new(10)
+  for hour in 0..=10 {
+    _ = touch(edit planner, "slow", 1h * hour, 10, 3s)
+    _ = touch(edit planner, "quick", 1h * hour, 10, 2s)
+  }
+
+  _ = planner.advance(at(10h + 1m))
+  expect planner.advance(at(10h + 55m)) == [:preload("slow")]
+}
+
+test "a preload that's unloaded to make room isn't loaded again" {
+  var planner = Planner<Text>.new(10)
+  train_hourly(edit planner, "a")
+  _ = planner.advance(at(10h + 1m))
+  expect planner.advance(at(10h + 55m)) == [:preload("a")]
+  expect touch(edit planner, "b", 10h + 56m, 10, 0s) == [:unload("a"), :load("b")]
+  expect planner.advance(at(11h + 6m)) == [:unload("b")]
+}

@@ -1,6 +1,6 @@
 // What's known of one key, and where it stands in its plan.
 
-import ./histogram { Histogram, Span }
+import ./histogram { Bin, Histogram, Span }
 import ./planning { Plan, Settings }
 
 // A preload that finds no room is tried this many times, spread over the time until its expiry.
@@ -9,7 +9,8 @@ const preload_tries = 8
 pub data History {
   gaps: Histogram,
   plan: Plan,
-  // These two are as its latest use reported them.
+  // The number of its latest use, and what that use reported.
+  latest_use: Size,
   size: Size,
   startup: Span,
   // When its last use ended. This means nothing while the key is in use.
@@ -25,6 +26,7 @@ pub fn History.new(settings: Settings, now: MonotonicTime) -> History {
   History {
     plan: planning.plan_for(gaps, 0s, settings),
     gaps,
+    latest_use: 0,
     size: 0,
     startup: 0s,
     idle_since: now,
@@ -53,4 +55,29 @@ pub fn History.next_try(self, now: MonotonicTime) -> MonotonicTime {
   pause = @plan.pause else panic("only a plan with a pause has a preload")
   interval = (@plan.expire_after - pause.preload_after) / preload_tries + 1us
   min(now + interval, @expiry())
+}
+
+// The startup time that having the resource loaded is expected to save. That's its startup time,
+// multiplied by the chance that its next use comes before the plan unloads it anyway.
+pub fn History.expected_saving(self, now: MonotonicTime) -> Duration {
+  (:kept(until) | :awaited(until)) = @stage_at(now) else return 0s
+  if @plan.policy == :default { return @startup / 2 }
+
+  // One is added for a gap that's longer than any so far, so a short record is trusted less.
+  possible = @bins_ahead(now)
+  gap_count = possible.sum(bin => Int(bin.count)) + 1
+  in_time = possible.sum(bin => if @idle_since + bin.start() < until { Int(bin.count) } else { 0 })
+  micros = @startup.micros().mul_div(in_time, gap_count, :down) else panic("a chance is under 1")
+  micros * 1us
+}
+
+// When the expected saving may next change, if the stage doesn't change first.
+pub fn History.next_review(self, now: MonotonicTime) -> MonotonicTime? {
+  if @plan.policy == :default { return none }
+  @idle_since + (try @bins_ahead(now).first()).end()
+}
+
+// The bins in which the current gap could still end.
+fn History.bins_ahead(self, now: MonotonicTime) -> [Bin] {
+  @gaps.bins[@gaps.bins.partition_point(bin => @idle_since + bin.end() <= now)..]
 }
