@@ -34,6 +34,13 @@ AlreadyEnded is Shown {
   fn text(self) -> Text { "this use has already ended" }
 }
 
+// A key can't be forgotten while it's in use.
+pub data InUse {}
+
+InUse is Shown {
+  fn text(self) -> Text { "this resource is in use" }
+}
+
 pub type Planner<K: Key + Copy + Owned> {
   pub readonly budget: Size,
   settings: Settings,
@@ -107,6 +114,22 @@ pub fn Planner.advance(edit self, now: MonotonicTime) -> List<Action<K>> {
   actions
 }
 
+// Reports that a load failed, or that a resource went away by itself, as a connection may. Its
+// space is freed and its next use is cold. Uses that are open still have to be ended.
+pub fn Planner.report_lost(edit self, key: K) {
+  @ranking.remove(key)
+  _ = @pool.release(key)
+}
+
+// Unloads a resource that won't be used again, and drops what was learned about its key.
+pub fn Planner.forget(edit self, key: K) -> List<Action<K>> fails InUse {
+  if @pool.is_in_use(key) { fail InUse {} }
+  var actions = List<Action<K>>()
+  @unload(key, edit actions)
+  @drop_history(key)
+  actions
+}
+
 // When to call advance, unless another call comes first. It's none if nothing is planned.
 pub fn Planner.next_wake(self) -> MonotonicTime? { @timers.lowest_priority() }
 
@@ -159,7 +182,8 @@ fn Planner.run_timers(edit self, edit actions: List<Action<K>>) -> List<K> {
       }
       :expired => {
         @unload(key, edit actions)
-        @timers.remove(key)
+        forget_at = @histories[key].idle_since + @settings.forget_after
+        if @now < forget_at { @timers.set(key, forget_at) } else { @drop_history(key) }
       }
     }
   }
@@ -211,4 +235,9 @@ fn Planner.keep(edit self, key: K, until: MonotonicTime) {
 fn Planner.unload(edit self, key: K, edit actions: List<Action<K>>) {
   @ranking.remove(key)
   if @pool.release(key) { actions.push(:unload(key)) }
+}
+
+fn Planner.drop_history(edit self, key: K) {
+  @timers.remove(key)
+  @histories.swap_remove(key)
 }

@@ -196,3 +196,46 @@ test "a preload that's unloaded to make room isn't loaded again" {
   expect touch(edit planner, "b", 10h + 56m, 10, 0s) == [:unload("a"), :load("b")]
   expect planner.advance(at(11h + 6m)) == [:unload("b")]
 }
+
+test "after a failed load, the next use is cold and loads again" {
+  var planner = Planner<Text>.new(100)
+  (failed, _) = planner.begin_use("a", 10, 2s, at(0s))
+  planner.report_lost("a")
+  expect planner.space_used() == 0
+  expect touch(edit planner, "a", 1s) == [:load("a")]
+  expect planner.end_use(failed, at(2s)) == []
+  expect planner.counts() == Counts { cold: 2 }
+}
+
+test "a lost resource isn't unloaded, but is still preloaded for its next use" {
+  var planner = Planner<Text>.new(100)
+  train_hourly(edit planner, "a")
+  planner.report_lost("a")
+  expect planner.advance(at(10h + 1m)) == []
+  expect planner.advance(at(10h + 55m)) == [:preload("a")]
+}
+
+test "a forgotten key is unloaded, and starts again from the default policy" {
+  var planner = Planner<Text>.new(100)
+  train_hourly(edit planner, "a")
+  expect planner.forget("a") == [:unload("a")]
+  expect planner.forget("a") == [] and planner.next_wake() is none
+  expect planner.gap_count("a") == 0 and planner.plan("a").policy == :default
+}
+
+test "a key can't be forgotten while it's in use" {
+  var planner = Planner<Text>.new(100)
+  _ = planner.begin_use("a", 10, 2s, at(0s))
+  expect planner.forget("a") fails InUse {}
+  expect planner.is_loaded("a")
+}
+
+test "a key that stays idle is forgotten, and leaves nothing behind" {
+  var planner = Planner<Text>.new(100)
+  train_hourly(edit planner, "a")
+  _ = planner.advance(at(20h))
+  expect planner.next_wake() == at(10h + 24h * 35) and planner.gap_count("a") == 10
+  expect planner.advance(at(10h + 24h * 35)) == []
+  expect planner.histories.is_empty() and not planner.ranking.has("a")
+  expect planner.next_wake() is none
+}

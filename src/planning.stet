@@ -26,6 +26,8 @@ pub data Settings {
   margin_percent: Percent = 10,
   // And it's moved by at least this much.
   min_margin: Span = 10s,
+  // An expired key is forgotten once it has been idle this long, so no longer gap is learned.
+  forget_after: Span = 24h * 35,
 } where min_gaps <= max_gaps, "min_gaps can't be more than max_gaps"
 
 pub type Policy = default | irregular | learned
