@@ -1,0 +1,148 @@
+// A caller that does as it's told, and checks that no action harms it.
+
+import warmup { Action, Counts, Planner, Settings, Span, Use }
+
+pub type Name = ann | bob | cat | dan
+
+data Held { size: Size, ready_at: MonotonicTime }
+
+pub data Host {
+  planner: Planner<Name>,
+  settings: Settings,
+  now: MonotonicTime = MonotonicTime.distant_past(),
+  uses: List<Use<Name>> = [],
+  held: Map<Name, Held> = Map(),
+  reported: Map<Name, (Size, Span)> = Map(),
+  counts: Counts = Counts {},
+}
+
+pub fn Host.new(budget: Size, settings: Settings) -> Host {
+  Host { planner: Planner.new(budget, settings), settings }
+}
+
+pub fn Host.begin(edit self, key: Name, size: Size, startup: Span) -> List<Action<Name>> {
+  (use, actions) = @planner.begin_use(key, size, startup, @now)
+  if edit @held.get(key) is some(resource) {
+    resource.size = size
+    is_ready = resource.ready_at <= @now
+    expect use.start == if is_ready { :warm } else { :loading }
+    if is_ready { @counts.warm += 1 } else { @counts.loading += 1 }
+  } else {
+    expect use.start == :cold
+    @counts.cold += 1
+  }
+
+  @uses.push(use)
+  @reported[key] = (size, startup)
+  @carry_out(actions)
+  expect @held.has(key)
+  actions
+}
+
+pub fn Host.end(edit self, position: Int) -> List<Action<Name>> {
+  actions = @planner.end_use(@uses.remove(position), @now)
+  @carry_out(actions)
+  actions
+}
+
+pub fn Host.advance(edit self) -> List<Action<Name>> {
+  wake = @planner.next_wake()
+  actions = @planner.advance(@now)
+  if not actions.is_empty() { expect wake is some(time) and time <= @now }
+  @carry_out(actions)
+
+  // A caller that sleeps until the next wake must never spin.
+  if @planner.next_wake() is some(time) { expect time > @now }
+  actions
+}
+
+pub fn Host.lose(edit self, key: Name) {
+  @planner.report_lost(key)
+  @held.swap_remove(key)
+  @carry_out([])
+}
+
+pub fn Host.forget(edit self, key: Name) -> List<Action<Name>> {
+  if @is_using(key) {
+    expect @planner.forget(key) fails warmup.InUse {}
+    return []
+  }
+
+  actions = @planner.forget(key)
+  @carry_out(actions)
+  expect not @held.has(key)
+  actions
+}
+
+fn Host.is_using(self, key: Name) -> Bool { @uses.any(use => use.key == key) }
+
+fn Host.space(self) -> Int { @held.values().sum(resource => resource.size) }
+
+fn Host.carry_out(edit self, actions: [Action<Name>]) {
+  for action in actions {
+    match action {
+      :unload(key) => expect not @is_using(key) and @held.swap_remove(key) is not none
+      :load(key) => {
+        expect @is_using(key)
+        @hold(key)
+      }
+      :preload(key) => {
+        expect @planner.gap_count(key) >= @settings.min_gaps
+        @hold(key)
+        expect @space() <= @planner.budget
+      }
+    }
+  }
+
+  expect @planner.counts() == @counts and @planner.space_used() == @space()
+  for key in Name.all {
+    expect @planner.is_loaded(key) == @held.has(key) and @planner.is_in_use(key) == @is_using(key)
+  }
+
+  if @space() > @planner.budget {
+    expect @held.all((key, resource) => @is_using(key) or resource.size == 0)
+  }
+}
+
+fn Host.hold(edit self, key: Name) {
+  expect not @held.has(key)
+  (size, startup) = @reported[key]
+  @held[key] = Held { size, ready_at: @now + startup }
+}
+
+type Step =
+  | begin(Name, Size, Span)
+  | end(u8)
+  | repeat(Name, Size, Span)
+  | wait(Span)
+  | wake
+  | lose(Name)
+  | forget(Name)
+
+test "no calls or settings harm a caller" (budget: Size, settings: Settings, steps: List<Step>) {
+  var host = Host.new(budget, settings)
+  for step in steps {
+    match step {
+      :begin(key, size, startup) => _ = host.begin(key, size, startup)
+      :end(pick) => if not host.uses.is_empty() { _ = host.end(Int(pick) % host.uses.size) }
+      :repeat(key, size, gap) => for _ in 0..12 {
+        host.now += gap
+        _ = host.begin(key, size, 1ms)
+        _ = host.end(host.uses.size - 1)
+      }
+      :wait(time) => host.now += time
+      :wake => {
+        host.now = max(host.now, host.planner.next_wake() else host.now)
+        _ = host.advance()
+      }
+      :lose(key) => host.lose(key)
+      :forget(key) => _ = host.forget(key)
+    }
+  }
+
+  // Everything is let go in the end.
+  while not host.uses.is_empty() { _ = host.end(0) }
+  host.now = MonotonicTime.distant_future()
+  _ = host.advance()
+  expect host.held.is_empty() and host.planner.next_wake() is none
+}
