@@ -1,0 +1,217 @@
+// Compares the planner with a plain version that keeps every gap, has no queues, and looks at every
+// key on every call. It takes each plan from the planner, since planning has tests of its own.
+
+import random
+import warmup { Action, Plan, Settings }
+import ./host { Host, Name }
+
+data Item {
+  gaps: List<Duration> = [],
+  plan: Plan,
+  size: Int = 0,
+  startup: Duration = 0s,
+  latest_use: Int = 0,
+  open_uses: Int = 0,
+  idle_since: MonotonicTime,
+  is_loaded: Bool = false,
+  // The idle time from which a preload may be tried, or none once there's no call for one.
+  next_try: Duration? = none,
+}
+
+data Model {
+  budget: Int,
+  settings: Settings,
+  items: Map<Name, Item> = Map(),
+  use_count: Int = 0,
+  displaced_count: Int = 0,
+}
+
+// The start and the end of the bin that holds a gap.
+fn bin_around(gap: Duration) -> (Duration, Duration) {
+  var start = 0s, end = 1ms
+  while end <= gap {
+    start = end
+    end += end / 20
+  }
+
+  (start, end)
+}
+
+fn Item.saving(self, now: MonotonicTime) -> Duration {
+  if @plan.policy == :default { return @startup / 2 }
+  idle = now - @idle_since
+  var until = @plan.expire_after
+  if @plan.pause is some(pause) and idle < pause.unload_after { until = pause.unload_after }
+  possible = @gaps.map(bin_around).filter(bin => bin.1 > idle)
+  @startup * possible.count(bin => bin.0 < until) / (possible.size + 1)
+}
+
+fn Item.is_unwanted(self, now: MonotonicTime) -> Bool {
+  idle = now - @idle_since
+  idle >= @plan.expire_after
+    or (@plan.pause is some(pause) and pause.unload_after <= idle < pause.preload_after)
+}
+
+fn Model.space(self) -> Int {
+  @items.values().sum(item => if item.is_loaded { item.size } else { 0 })
+}
+
+// The idle keys that pass a test, with the lowest-ranked first.
+fn Model.ranked(self, now: MonotonicTime, passes: fn(Item) -> Bool) -> List<Name> {
+  keys = @items.keys().filter(key => @items[key].open_uses == 0 and passes(@items[key]))
+  keys.sorted_by(key => (@items[key].saving(now), @items[key].latest_use))
+}
+
+// The lowest-ranked keys that would have to go for this much more to fit, or all that may go.
+fn Model.victims(self, now: MonotonicTime, size: Int) -> List<Name> {
+  var keys = @ranked(now, item => item.is_loaded and item.size > 0)
+  while keys.size > 0 and @fits_without(keys[..keys.size - 1], size) { _ = keys.pop() }
+  keys
+}
+
+fn Model.fits_without(self, keys: [Name], size: Int) -> Bool {
+  @space() - keys.sum(key => @items[key].size) + size <= @budget
+}
+
+fn Model.unload(edit self, keys: [Name]) -> List<Action<Name>> {
+  for key in keys { @items[key].is_loaded = false }
+  keys.map(key => Action<Name>.unload(key))
+}
+
+fn Model.begin(
+  edit self,
+  key: Name,
+  size: Int,
+  startup: Duration,
+  plan: Plan,
+  now: MonotonicTime,
+) -> List<Action<Name>> {
+  if edit @items.get(key) is some(known) and known.open_uses == 0 {
+    known.gaps = copy (known.gaps + [now - known.idle_since]).last_items(@settings.max_gaps)
+  }
+
+  item = @items.get(key) else Item { plan, idle_since: now }
+  load: List<Action<Name>> = if item.is_loaded { [] } else { [:load(key)] }
+  @use_count += 1
+  @items[key] = Item {
+    ..item,
+    plan,
+    size,
+    startup,
+    latest_use: @use_count,
+    open_uses: item.open_uses + 1,
+    is_loaded: true,
+  }
+
+  load + @advance(now)
+}
+
+fn Model.end(edit self, key: Name, now: MonotonicTime) -> List<Action<Name>> {
+  edit item = @items[key]
+  item.open_uses -= 1
+  item.idle_since = now
+  item.next_try = item.plan.pause?.preload_after
+  @advance(now)
+}
+
+fn Model.advance(edit self, now: MonotonicTime) -> List<Action<Name>> {
+  var actions = @unload(@ranked(now, item => item.is_loaded and item.is_unwanted(now)))
+  forgotten = @ranked(
+    now,
+    item => now - item.idle_since >= max(item.plan.expire_after, @settings.forget_after),
+  )
+  for key in forgotten { @items.swap_remove(key) }
+
+  due = @ranked(
+    now,
+    item => item.next_try is some(time) and time <= now - item.idle_since < item.plan.expire_after,
+  )
+  wanted = due.filter(key => not @items[key].is_loaded)
+  for key in due { @items[key].next_try = none }
+  actions += @unload(@victims(now, 0))
+  for key in reverse wanted { actions += @try_preload(key, now) }
+  actions
+}
+
+fn Model.try_preload(edit self, key: Name, now: MonotonicTime) -> List<Action<Name>> {
+  item = @items[key]
+  victims = @victims(now, item.size)
+  lost = victims.sum(victim => @items[victim].saving(now).micros())
+  if @fits_without(victims, item.size)
+      and (victims.is_empty() or lost < item.saving(now).micros()) {
+    @displaced_count += victims.size
+    @items[key].is_loaded = true
+    return @unload(victims) + [:preload(key)]
+  }
+
+  pause = item.plan.pause else panic("a preload ends a pause")
+  @items[key].next_try =
+    now - item.idle_since + (item.plan.expire_after - pause.preload_after) / 8 + 1us
+  []
+}
+
+// The host checks the order of the actions.
+fn expect_same(actual: [Action<Name>], expected: [Action<Name>]) {
+  expect actual.map(action => "{action}").sorted() == expected.map(action => "{action}").sorted()
+}
+
+// One key is periodic, one skips some of its runs, one comes in bursts and one comes at random.
+fn next_gap(key: Name, edit rng: random.Rng) -> Duration {
+  match key {
+    :ann => 5m + 1s * rng.below(20)
+    :bob => if rng.below(10) == 0 { 8m } else { 4m }
+    :cat => if rng.below(3) == 0 { 6m } else { 1s * rng.below(30) }
+    :dan => 1s * rng.below(500)
+  }
+}
+
+// Runs both through five hours of traffic, and returns how many keys were displaced by preloads.
+fn compare(seed: Int) -> Int {
+  var rng = random.new(u64(seed))
+  budget = Size(4 + rng.below(12))
+  settings = Settings {
+    min_gaps: 5,
+    max_gaps: 20,
+    default_keep_alive: 3m,
+    irregular_keep_alive: 5m,
+    forget_after: 7m + 1m * rng.below(10),
+  }
+
+  var host = Host.new(budget, settings), model = Model { budget, settings }
+  var next_use = Map.of(Name.all, key => (key, host.now))
+  for _ in 0..1500 {
+    host.now += 1s * rng.below(25)
+    for key in Name.all {
+      if next_use[key] > host.now { continue }
+      next_use[key] = host.now + next_gap(key, edit rng)
+      (size, startup) = (Size(rng.below(8)), 1s * rng.below(15))
+      actions = host.begin(key, size, startup)
+      expect_same(actions, model.begin(key, size, startup, host.planner.plan(key), host.now))
+      expect host.planner.gap_count(key) == model.items[key].gaps.size
+    }
+
+    while not host.uses.is_empty() and rng.below(3) > 0 {
+      position = rng.below(host.uses.size)
+      expected = model.end(host.uses[position].key, host.now)
+      expect_same(host.end(position), expected)
+    }
+
+    if rng.below(4) > 0 { expect_same(host.advance(), model.advance(host.now)) }
+    if rng.below(100) == 0 {
+      key = Name.all[rng.below(Name.all.size)]
+      host.lose(key)
+      if edit model.items.get(key) is some(item) { item.is_loaded = false }
+    }
+  }
+
+  model.displaced_count
+}
+
+test "the planner acts as the plain version does" {
+  set_time_limit(120s)
+  var displaced_count = 0
+  for seed in 0..30 { displaced_count += compare(seed) }
+
+  // The runs would show little if preloads never had to compete.
+  expect displaced_count > 100
+}
