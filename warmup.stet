@@ -53,9 +53,20 @@ pub type Planner<K: Key + Copy + Owned> {
   // The resources that may be unloaded to make room.
   ranking: Ranking<K>,
 }
+  // Every unload comes from one of these two, and neither ever holds a key that's in use.
+  claim every key: K {
+    if @pool.is_in_use(key) { not @timers.has(key) and not @ranking.has(key) }
+  }
+  claim every _, known in @histories {
+    follows_default_rule(known.plan, known.gaps.gap_count(), @settings)
+  }
+  claim every method { @budget == old @budget and @settings == old @settings }
+  claim every method except [begin_use, end_use] { @pool.has_same_uses(old @pool) }
 
 // The budget is in the same unit as the sizes that you report, such as bytes or connections.
 pub fn Planner.new(budget: Size, settings: Settings = Settings {}) -> Planner<K> {
+  claim result.budget == budget and result.settings == settings and result.counts() == Counts {}
+
   Planner {
     budget,
     settings,
@@ -76,6 +87,15 @@ pub fn Planner.begin_use(
   startup: Span,
   now: MonotonicTime,
 ) -> (Use<K>, List<Action<K>>) {
+  claim @is_safe(result.1)
+  claim result.0.key == key and @pool.is_open(result.0)
+  claim every use: Use<K> {
+    if (old @pool).is_open(use) { @pool.is_open(use) }
+  }
+
+  claim result.0.start == (old @pool).start_at(key, max(old @now, now))
+  claim pool.is_counted_once((old self).counts(), @counts(), result.0.start)
+
   @now = max(@now, now)
   @timers.remove(key)
   @ranking.remove(key)
@@ -93,6 +113,18 @@ pub fn Planner.begin_use(
 // Reports that a use is over. The key's idle period begins when the last of its uses ends.
 pub fn Planner.end_use(edit self, use: Use<K>, now: MonotonicTime) -> List<Action<K>>
     fails AlreadyEnded {
+  claim fails == not (old @pool).is_open(use)
+  claim @counts() == (old self).counts()
+  claim if succeeds {
+    @is_safe(result) and not @pool.is_open(use)
+  } else {
+    identical(self, old self)
+  }
+
+  claim every other: Use<K> {
+    if other.number != use.number and (old @pool).is_open(other) { @pool.is_open(other) }
+  }
+
   if not @pool.is_open(use) { fail AlreadyEnded {} }
   @now = max(@now, now)
   @pool.end_use(use)
@@ -106,6 +138,8 @@ pub fn Planner.end_use(edit self, use: Use<K>, now: MonotonicTime) -> List<Actio
 
 // Returns the actions that have come due. If it's called late, it skips those that no longer help.
 pub fn Planner.advance(edit self, now: MonotonicTime) -> List<Action<K>> {
+  claim @is_safe(result)
+
   @now = max(@now, now)
   var actions = List<Action<K>>()
   wanted = @run_timers(edit actions)
@@ -123,6 +157,9 @@ pub fn Planner.report_lost(edit self, key: K) {
 
 // Unloads a resource that won't be used again, and drops what was learned about its key.
 pub fn Planner.forget(edit self, key: K) -> List<Action<K>> fails InUse {
+  claim fails == (old self).is_in_use(key)
+  claim if succeeds { @is_safe(result) and not @is_loaded(key) } else { identical(self, old self) }
+
   if @pool.is_in_use(key) { fail InUse {} }
   var actions = List<Action<K>>()
   @unload(key, edit actions)
@@ -135,6 +172,8 @@ pub fn Planner.next_wake(self) -> MonotonicTime? { @timers.lowest_priority() }
 
 // The plan for a key's current idle period, or for its next one if it's in use.
 pub fn Planner.plan(self, key: K) -> Plan {
+  claim follows_default_rule(result, @gap_count(key), @settings)
+
   if @histories.get(key) is some(known) { known.plan } else { History.new(@settings, @now).plan }
 }
 
@@ -171,6 +210,9 @@ fn Planner.learn_from_use(edit self, key: K, size: Size, startup: Span) {
 // Moves each key whose timer is due into the stage that it has reached, and returns those that are
 // due to be preloaded.
 fn Planner.run_timers(edit self, edit actions: List<Action<K>>) -> List<K> {
+  claim every key in result { not @pool.is_in_use(key) }
+  claim if (old self).is_safe(old actions) { @is_safe(actions) }
+
   var wanted = List<K>()
   for key in @timers.keys_up_to(@now) {
     match @histories[key].stage_at(@now) {
@@ -193,6 +235,8 @@ fn Planner.run_timers(edit self, edit actions: List<Action<K>>) -> List<K> {
 
 // Unloads idle resources until the rest fit the budget, or until only those in use are left.
 fn Planner.shed_excess(edit self, edit actions: List<Action<K>>) {
+  claim if (old self).is_safe(old actions) { @is_safe(actions) }
+
   excess = @pool.space_used - @budget
   if excess <= 0 { return }
   for key in @ranking.lowest(@histories, @now, excess).keys { @unload(key, edit actions) }
@@ -200,12 +244,18 @@ fn Planner.shed_excess(edit self, edit actions: List<Action<K>>) {
 
 // The best goes first, so that no preload displaces another from the same call.
 fn Planner.preload_all(edit self, keys: [K], edit actions: List<Action<K>>) {
+  proved require every key in keys { not @pool.is_in_use(key) }
+  claim if (old self).is_safe(old actions) { @is_safe(actions) }
+
   var ranked = keys.map(key => (ranking.rank_of(@histories[key], @now), key))
   ranked.sort_by(candidate => candidate.0)
   for ((saving, _), key) in reverse ranked { @try_preload(key, saving, edit actions) }
 }
 
 fn Planner.try_preload(edit self, key: K, saving: Duration, edit actions: List<Action<K>>) {
+  proved require not @pool.is_in_use(key)
+  claim if (old self).is_safe(old actions) { @is_safe(actions) }
+
   size = @histories[key].size
   @displace(@pool.space_used + size - @budget, saving, edit actions)
   if @pool.space_used + size > @budget {
@@ -220,6 +270,8 @@ fn Planner.try_preload(edit self, key: K, saving: Duration, edit actions: List<A
 
 // Frees space for a preload, if the resources that would go are together expected to save less.
 fn Planner.displace(edit self, space: i128, saving: Duration, edit actions: List<Action<K>>) {
+  claim if (old self).is_safe(old actions) { @is_safe(actions) }
+
   if space <= 0 { return }
   lowest = @ranking.lowest(@histories, @now, space, saving)
   if lowest.space < space or lowest.saving >= saving { return }
@@ -228,11 +280,16 @@ fn Planner.displace(edit self, space: i128, saving: Duration, edit actions: List
 
 // The timer stays if the resource is unloaded to make room, so it isn't loaded again in this stage.
 fn Planner.keep(edit self, key: K, until: MonotonicTime) {
+  proved require not @pool.is_in_use(key)
+
   @timers.set(key, until)
   if @pool.is_loaded(key) and @histories[key].size > 0 { @ranking.review(key, @now) }
 }
 
 fn Planner.unload(edit self, key: K, edit actions: List<Action<K>>) {
+  proved require not @pool.is_in_use(key)
+  claim if (old self).is_safe(old actions) { @is_safe(actions) }
+
   @ranking.remove(key)
   if @pool.release(key) { actions.push(:unload(key)) }
 }
@@ -240,4 +297,25 @@ fn Planner.unload(edit self, key: K, edit actions: List<Action<K>>) {
 fn Planner.drop_history(edit self, key: K) {
   @timers.remove(key)
   @histories.swap_remove(key)
+}
+
+// No action unloads a resource that's in use, and a call that preloads ends within the budget.
+pub spec fn Planner.is_safe(self, actions: [Action<K>]) -> Bool {
+  every action in actions {
+    match action {
+      :unload(key) => not @pool.is_in_use(key)
+      :preload(_) => @pool.space_used <= @budget
+      :load(key) => @pool.is_in_use(key)
+    }
+  }
+}
+
+pub spec fn follows_default_rule(plan: Plan, gap_count: Int, settings: Settings) -> Bool {
+  if gap_count < settings.min_gaps {
+    plan.policy == :default
+      and plan.pause is none
+      and plan.expire_after == settings.default_keep_alive
+  } else {
+    plan.policy != :default
+  }
 }

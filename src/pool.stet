@@ -36,7 +36,13 @@ pub fn Pool.new() -> Pool<K> {
 // Whether the resource takes up space, as it does from the moment that its load begins.
 pub fn Pool.is_loaded(self, key: K) -> Bool { @loaded.has(key) }
 
-pub fn Pool.is_in_use(self, key: K) -> Bool { @open.has(key) }
+pub fn Pool.is_in_use(self, key: K) -> Bool {
+  claim every use: Use<K> {
+    if use.key == key and @is_open(use) { result }
+  }
+
+  @open.has(key)
+}
 
 pub fn Pool.is_open(self, use: Use<K>) -> Bool {
   @open.get(use.key) is some(numbers) and numbers.has(use.number)
@@ -47,6 +53,9 @@ pub fn Pool.begin_use(edit self, key: K, size: Size, startup: Span, now: Monoton
   claim result.key == key and @is_open(result) and @is_loaded(key)
   claim result.start == (old self).start_at(key, now)
   claim is_counted_once(old @counts, @counts, result.start)
+  claim every use: Use<K> {
+    if (old self).is_open(use) { @is_open(use) }
+  }
 
   var start = Start.cold, ready_at = now + startup
   if @loaded.get(key) is some(resource) {
@@ -68,7 +77,11 @@ pub fn Pool.begin_use(edit self, key: K, size: Size, startup: Span, now: Monoton
 }
 
 pub fn Pool.end_use(edit self, use: Use<K>) {
-  require @is_open(use)
+  claim every other: Use<K> {
+    if other.number != use.number and (old self).is_open(other) { @is_open(other) }
+  }
+
+  proved require @is_open(use)
   claim not @is_open(use)
 
   @open[use.key].swap_remove(use.number)
@@ -101,4 +114,9 @@ pub spec fn is_counted_once(before: Counts, after: Counts, start: Start) -> Bool
   after.warm == before.warm + (if start == :warm { 1 } else { 0 })
     and after.loading == before.loading + (if start == :loading { 1 } else { 0 })
     and after.cold == before.cold + (if start == :cold { 1 } else { 0 })
+}
+
+// No use has begun or ended, and no count has changed.
+pub spec fn Pool.has_same_uses(self, other: Pool<K>) -> Bool {
+  identical(@open, other.open) and @counts == other.counts
 }

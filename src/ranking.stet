@@ -44,6 +44,9 @@ pub fn Ranking.lowest(
   space_needed: i128,
   saving_limit: Duration? = none,
 ) -> Lowest<K> {
+  claim every key in result.keys { @has(key) }
+  claim every key: K { @has(key) == (old self).has(key) }
+
   @refresh(histories, now)
   var space: i128 = 0, saving = 0s
   keys = @ranks.first_keys((key, rank) => {
@@ -57,6 +60,8 @@ pub fn Ranking.lowest(
 }
 
 fn Ranking.refresh(edit self, histories: Map<K, History>, now: MonotonicTime) {
+  claim every key: K { @has(key) == (old self).has(key) }
+
   for key in @reviews.keys_up_to(now) {
     known = histories[key]
     @ranks.set(key, rank_of(known, now))
