@@ -62,6 +62,7 @@ pub type Planner<K: Key + Copy + Owned> {
   }
   claim every method { @budget == old @budget and @settings == old @settings }
   claim every method except [begin_use, end_use] { @pool.has_same_uses(old @pool) }
+  claim every method except [report_lost] { @pool.keeps_those_in_use(old @pool) }
 
 // The budget is in the same unit as the sizes that you report, such as bytes or connections.
 pub fn Planner.new(budget: Size, settings: Settings = Settings {}) -> Planner<K> {
@@ -87,7 +88,7 @@ pub fn Planner.begin_use(
   startup: Span,
   now: MonotonicTime,
 ) -> (Use<K>, List<Action<K>>) {
-  claim @is_safe(result.1)
+  claim @is_safe(result.1) and explains(result.1, old @pool, @pool) and @is_loaded(key)
   claim result.0.key == key and @pool.is_open(result.0)
   claim every use: Use<K> {
     if (old @pool).is_open(use) { @pool.is_open(use) }
@@ -116,7 +117,7 @@ pub fn Planner.end_use(edit self, use: Use<K>, now: MonotonicTime) -> List<Actio
   claim fails == not (old @pool).is_open(use)
   claim @counts() == (old self).counts()
   claim if succeeds {
-    @is_safe(result) and not @pool.is_open(use)
+    @is_safe(result) and explains(result, old @pool, @pool) and not @pool.is_open(use)
   } else {
     identical(self, old self)
   }
@@ -138,7 +139,7 @@ pub fn Planner.end_use(edit self, use: Use<K>, now: MonotonicTime) -> List<Actio
 
 // Returns the actions that have come due. If it's called late, it skips those that no longer help.
 pub fn Planner.advance(edit self, now: MonotonicTime) -> List<Action<K>> {
-  claim @is_safe(result)
+  claim @is_safe(result) and explains(result, old @pool, @pool)
 
   @now = max(@now, now)
   var actions = List<Action<K>>()
@@ -158,7 +159,11 @@ pub fn Planner.report_lost(edit self, key: K) {
 // Unloads a resource that won't be used again, and drops what was learned about its key.
 pub fn Planner.forget(edit self, key: K) -> List<Action<K>> fails InUse {
   claim fails == (old self).is_in_use(key)
-  claim if succeeds { @is_safe(result) and not @is_loaded(key) } else { identical(self, old self) }
+  claim if succeeds {
+    @is_safe(result) and explains(result, old @pool, @pool) and not @is_loaded(key)
+  } else {
+    identical(self, old self)
+  }
 
   if @pool.is_in_use(key) { fail InUse {} }
   var actions = List<Action<K>>()
@@ -212,6 +217,7 @@ fn Planner.learn_from_use(edit self, key: K, size: Size, startup: Span) {
 fn Planner.run_timers(edit self, edit actions: List<Action<K>>) -> List<K> {
   claim every key in result { not @pool.is_in_use(key) }
   claim if (old self).is_safe(old actions) { @is_safe(actions) }
+  claim stays_in_step(old @pool, old actions, @pool, actions)
 
   var wanted = List<K>()
   for key in @timers.keys_up_to(@now) {
@@ -236,6 +242,7 @@ fn Planner.run_timers(edit self, edit actions: List<Action<K>>) -> List<K> {
 // Unloads idle resources until the rest fit the budget, or until only those in use are left.
 fn Planner.shed_excess(edit self, edit actions: List<Action<K>>) {
   claim if (old self).is_safe(old actions) { @is_safe(actions) }
+  claim stays_in_step(old @pool, old actions, @pool, actions)
 
   excess = @pool.space_used - @budget
   if excess <= 0 { return }
@@ -246,6 +253,7 @@ fn Planner.shed_excess(edit self, edit actions: List<Action<K>>) {
 fn Planner.preload_all(edit self, keys: [K], edit actions: List<Action<K>>) {
   proved require every key in keys { not @pool.is_in_use(key) }
   claim if (old self).is_safe(old actions) { @is_safe(actions) }
+  claim stays_in_step(old @pool, old actions, @pool, actions)
 
   var ranked = keys.map(key => (ranking.rank_of(@histories[key], @now), key))
   ranked.sort_by(candidate => candidate.0)
@@ -255,6 +263,7 @@ fn Planner.preload_all(edit self, keys: [K], edit actions: List<Action<K>>) {
 fn Planner.try_preload(edit self, key: K, saving: Duration, edit actions: List<Action<K>>) {
   proved require not @pool.is_in_use(key)
   claim if (old self).is_safe(old actions) { @is_safe(actions) }
+  claim stays_in_step(old @pool, old actions, @pool, actions)
 
   size = @histories[key].size
   @displace(@pool.space_used + size - @budget, saving, edit actions)
@@ -271,6 +280,7 @@ fn Planner.try_preload(edit self, key: K, saving: Duration, edit actions: List<A
 // Frees space for a preload, if the resources that would go are together expected to save less.
 fn Planner.displace(edit self, space: i128, saving: Duration, edit actions: List<Action<K>>) {
   claim if (old self).is_safe(old actions) { @is_safe(actions) }
+  claim stays_in_step(old @pool, old actions, @pool, actions)
 
   if space <= 0 { return }
   lowest = @ranking.lowest(@histories, @now, space, saving)
@@ -289,6 +299,7 @@ fn Planner.keep(edit self, key: K, until: MonotonicTime) {
 fn Planner.unload(edit self, key: K, edit actions: List<Action<K>>) {
   proved require not @pool.is_in_use(key)
   claim if (old self).is_safe(old actions) { @is_safe(actions) }
+  claim stays_in_step(old @pool, old actions, @pool, actions)
 
   @ranking.remove(key)
   if @pool.release(key) { actions.push(:unload(key)) }
@@ -300,7 +311,7 @@ fn Planner.drop_history(edit self, key: K) {
 }
 
 // No action unloads a resource that's in use, and a call that preloads ends within the budget.
-pub spec fn Planner.is_safe(self, actions: [Action<K>]) -> Bool {
+spec fn Planner.is_safe(self, actions: [Action<K>]) -> Bool {
   every action in actions {
     match action {
       :unload(key) => not @pool.is_in_use(key)
@@ -310,12 +321,50 @@ pub spec fn Planner.is_safe(self, actions: [Action<K>]) -> Bool {
   }
 }
 
-pub spec fn follows_default_rule(plan: Plan, gap_count: Int, settings: Settings) -> Bool {
+spec fn follows_default_rule(plan: Plan, gap_count: Int, settings: Settings) -> Bool {
   if gap_count < settings.min_gaps {
     plan.policy == :default
       and plan.pause is none
       and plan.expire_after == settings.default_keep_alive
   } else {
     plan.policy != :default
+  }
+}
+
+// Whether a caller who carries out these actions ends up holding a key's resource.
+spec fn is_held_after<K: Key + Copy + Owned>(actions: [Action<K>], key: K, was_held: Bool) -> Bool {
+  last = actions.last() else return was_held
+  match last {
+    :load(other) | :preload(other) if other == key => true
+    :unload(other) if other == key => false
+    else => is_held_after(actions[..actions.size - 1], key, was_held)
+  }
+}
+
+// A caller who held what was loaded before, and carries out these actions, holds what's loaded
+// after.
+spec fn explains<K: Key + Copy + Owned>(
+  actions: [Action<K>],
+  before: Pool<K>,
+  after: Pool<K>,
+) -> Bool {
+  every key: K {
+    is_held_after(actions, key, before.is_loaded(key)) == after.is_loaded(key)
+  }
+}
+
+// The same, for a helper that adds to a list of actions.
+spec fn stays_in_step<K: Key + Copy + Owned>(
+  before: Pool<K>,
+  earlier: [Action<K>],
+  after: Pool<K>,
+  actions: [Action<K>],
+) -> Bool {
+  every key: K {
+    every was_held: Bool {
+      if is_held_after(earlier, key, was_held) == before.is_loaded(key) {
+        is_held_after(actions, key, was_held) == after.is_loaded(key)
+      }
+    }
   }
 }

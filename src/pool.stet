@@ -120,3 +120,10 @@ pub spec fn is_counted_once(before: Counts, after: Counts, start: Start) -> Bool
 pub spec fn Pool.has_same_uses(self, other: Pool<K>) -> Bool {
   identical(@open, other.open) and @counts == other.counts
 }
+
+// Each resource that's in use, and was loaded earlier, is still loaded.
+pub spec fn Pool.keeps_those_in_use(self, earlier: Pool<K>) -> Bool {
+  every key: K {
+    if @open.has(key) and earlier.loaded.has(key) { @loaded.has(key) }
+  }
+}
