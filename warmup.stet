@@ -89,7 +89,7 @@ pub fn Planner.begin_use(
   now: MonotonicTime,
 ) -> (Use<K>, List<Action<K>>) {
   claim @is_safe(result.1) and explains(result.1, old @pool, @pool) and @is_loaded(key)
-  claim result.0.key == key and @pool.is_open(result.0)
+  claim result.0.key == key and result.0.number == old @pool.use_count and @pool.is_open(result.0)
   claim every use: Use<K> {
     if (old @pool).is_open(use) { @pool.is_open(use) }
   }
