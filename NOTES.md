@@ -17,3 +17,23 @@
 5. If I do what I'm told, I hold just what the planner thinks I hold. I'm never told to load what I
    have, or to unload what I don't.
 6. When space is short, what's expected to save me the least startup time goes first.
+
+## Other rules
+- A time that's earlier than one already given counts as that later time.
+- Nothing happens between calls. A use that arrives while an unload is overdue is warm, and a late
+  call skips a pause or a preload that it has missed.
+- A key's first use records no gap, and nor does a use that overlaps another.
+- A key's size and startup time are those of its latest use. A load that's under way keeps the ready
+  time that it began with.
+- A resource takes up its space from the moment that its load begins.
+- Gaps are known to within 5%, or a millisecond if that's more.
+- A key is regular if a quiet stretch covers at least 40% of the time up to its longest gap, and at
+  least four gaps come after it, outliers aside. The number of outliers is rounded to the nearest.
+- A learned plan has no pause if the pause would be no longer than the startup time.
+- A key with the default policy has an even chance of being used. For any other, the chance is the
+  recorded gaps that would end before its unload, out of one more than those that could still end.
+- Of two keys that save the same, the one whose latest use began earlier ranks lower.
+- A resource of size 0 is never unloaded to make room.
+- Nothing is unloaded for a preload that still wouldn't fit.
+- A preload that finds no room is tried up to eight times in all, spread evenly until its expiry.
+- An idle period has at most one preload, even if the resource is then displaced or lost.
