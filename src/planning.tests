@@ -6,8 +6,8 @@ fn histogram_of(gaps: [Duration]) -> Histogram {
   histogram
 }
 
-fn plan_of(gaps: [Duration], startup: Span = 2s) -> Plan {
-  plan_for(histogram_of(gaps), startup, Settings {})
+fn plan_of(gaps: [Duration], startup: Span = 2s, settings: Settings = Settings {}) -> Plan {
+  plan_for(histogram_of(gaps), startup, settings)
 }
 
 // Whether a use that comes after this gap finds its resource ready.
@@ -42,6 +42,46 @@ test "a slower start is preloaded that much earlier" {
 test "a resource stays loaded if its pause would be shorter than its start" {
   plan = plan_of(List.filled(10, 2m), 50s)
   expect plan.policy == :learned and plan.pause is none and plan.is_warm_after(2m)
+}
+
+test "a pause is kept only if it's longer than the startup time" {
+  pause = plan_of(List.filled(10, 1h), 0s).pause else panic("no pause")
+
+  // The load takes one startup time out of this, and the pause is what's left.
+  half = (pause.preload_after - pause.unload_after) / 2
+  expect plan_of(List.filled(10, 1h), half).pause is none
+  expect plan_of(List.filled(10, 1h), half - 1us).pause is not none
+}
+
+// The bin for 2m ends at 120.6s, and the one for 1h runs from 3,494.1s to 3,668.8s.
+test "each learned time is moved by the larger of the two margins" {
+  (margin_percent, min_margin, seconds) = each(
+    (0, 0s, [120, 3494, 3668]),
+    (25, 0s, [150, 2620, 4586]),
+    (0, 100s, [220, 3394, 3768]),
+    (25, 100s, [220, 2620, 4586]),
+  )
+  gaps = List.filled(10, 2m) + List.filled(10, 1h)
+  plan = plan_of(gaps, 0s, Settings { margin_percent, min_margin })
+  pause = plan.pause else panic("no pause")
+  expect [pause.unload_after / 1s, pause.preload_after / 1s, plan.expire_after / 1s] == seconds
+}
+
+test "the share of outliers is rounded to the nearest number of gaps" {
+  (outlier_percent, is_covered) = each((0, true), (12, true), (13, false))
+  gaps = List.filled(17, 1h) + List.filled(3, 2h)
+  expect plan_of(gaps, settings: Settings { outlier_percent }).is_warm_after(2h) == is_covered
+}
+
+test "it takes four gaps after a quiet stretch to make a pattern" {
+  (count, policy) = each((3, Policy.irregular), (4, Policy.learned))
+  expect plan_of(List.filled(10, 1s) + List.filled(count, 1h)).policy == policy
+}
+
+// The quiet stretch from 0 is 39.6% of the time up to the longest gap, and then 41.6%.
+test "it takes a quiet stretch of 40% to make a pattern" {
+  (shortest, policy) = each((25m, Policy.irregular), (26m, Policy.learned))
+  expect plan_of(List.filled(5, shortest) + [30m, 40m, 50m, 1h, 1h]).policy == policy
 }
 
 test "a key that's used in bursts stays loaded through a burst, and pauses between them" {
