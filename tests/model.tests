@@ -1,12 +1,13 @@
 // Compares the planner with a plain version that keeps every gap, has no queues, and looks at every
-// key on every call. It takes each plan from the planner, since planning has tests of its own.
+// key on every call. Its plans come from the plain version of planning.
 
 import random
-import warmup { Action, Plan, Settings }
+import warmup { Action, Percent, Plan, Settings }
 import ./host { Host, Name }
+import ./plans { Stretch, bin_around, plain_plan }
 
 data Item {
-  gaps: List<Duration> = [],
+  gaps: List<Stretch> = [],
   plan: Plan,
   size: Int = 0,
   startup: Duration = 0s,
@@ -26,24 +27,13 @@ data Model {
   displaced_count: Int = 0,
 }
 
-// The start and the end of the bin that holds a gap.
-fn bin_around(gap: Duration) -> (Duration, Duration) {
-  var start = 0s, end = 1ms
-  while end <= gap {
-    start = end
-    end += end / 20
-  }
-
-  (start, end)
-}
-
 fn Item.saving(self, now: MonotonicTime) -> Duration {
   if @plan.policy == :default { return @startup / 2 }
   idle = now - @idle_since
   var until = @plan.expire_after
   if @plan.pause is some(pause) and idle < pause.unload_after { until = pause.unload_after }
-  possible = @gaps.map(bin_around).filter(bin => bin.1 > idle)
-  @startup * possible.count(bin => bin.0 < until) / (possible.size + 1)
+  possible = @gaps.filter(gap => gap.end > idle)
+  @startup * possible.count(gap => gap.start < until) / (possible.size + 1)
 }
 
 fn Item.is_unwanted(self, now: MonotonicTime) -> Bool {
@@ -83,13 +73,14 @@ fn Model.begin(
   key: Name,
   size: Int,
   startup: Duration,
-  plan: Plan,
   now: MonotonicTime,
 ) -> List<Action<Name>> {
   if edit @items.get(key) is some(known) and known.open_uses == 0 {
-    known.gaps = copy (known.gaps + [now - known.idle_since]).last_items(@settings.max_gaps)
+    known.gaps.push(bin_around(now - known.idle_since))
+    if known.gaps.size > @settings.max_gaps { _ = known.gaps.remove(0) }
   }
 
+  plan = plain_plan(@items.get(key)?.gaps else [], startup, @settings)
   item = @items.get(key) else Item { plan, idle_since: now }
   load: List<Action<Name>> = if item.is_loaded { [] } else { [:load(key)] }
   @use_count += 1
@@ -112,6 +103,11 @@ fn Model.end(edit self, key: Name, now: MonotonicTime) -> List<Action<Name>> {
   item.idle_since = now
   item.next_try = item.plan.pause?.preload_after
   @advance(now)
+}
+
+fn Model.forget(edit self, key: Name) -> List<Action<Name>> {
+  if @items.get(key)?.open_uses != 0 { return [] }
+  if @items.swap_remove(key)?.is_loaded == true { [:unload(key)] } else { [] }
 }
 
 fn Model.advance(edit self, now: MonotonicTime) -> List<Action<Name>> {
@@ -174,6 +170,9 @@ fn compare(seed: Int) -> Int {
     max_gaps: 20,
     default_keep_alive: 3m,
     irregular_keep_alive: 5m,
+    outlier_percent: Percent(rng.below(12)),
+    margin_percent: Percent(rng.below(20)),
+    min_margin: 1s * rng.below(20),
     forget_after: 7m + 1m * rng.below(10),
   }
 
@@ -186,7 +185,8 @@ fn compare(seed: Int) -> Int {
       next_use[key] = host.now + next_gap(key, edit rng)
       (size, startup) = (Size(rng.below(8)), 1s * rng.below(15))
       actions = host.begin(key, size, startup)
-      expect_same(actions, model.begin(key, size, startup, host.planner.plan(key), host.now))
+      expect_same(actions, model.begin(key, size, startup, host.now))
+      expect host.planner.plan(key) == model.items[key].plan
       expect host.planner.gap_count(key) == model.items[key].gaps.size
     }
 
@@ -201,6 +201,11 @@ fn compare(seed: Int) -> Int {
       key = Name.all[rng.below(Name.all.size)]
       host.lose(key)
       if edit model.items.get(key) is some(item) { item.is_loaded = false }
+    }
+
+    if rng.below(500) == 0 {
+      key = Name.all[rng.below(Name.all.size)]
+      expect_same(host.forget(key), model.forget(key))
     }
   }
 
