@@ -8,6 +8,10 @@
   requested. So a use is never refused, and resources in use can exceed the budget.
 - **When is a load finished?** SPEC.md has the user report a startup time, and not the end of a load.
   So a resource counts as still loading until its startup time has passed.
+- **May the package use `Random`?** Two planners that get the same calls are otherwise identical, so
+  neither could tell its own `Use` from the other's, and rule 1 could be broken. So each `Use` has a
+  random token, and a program has to grant `may use Random`. The other way would be to have callers
+  give each planner a name of its own, which changes `new`, and misses a planner that's copied.
 
 ## What must always hold
 1. A resource that I'm using is never unloaded.
@@ -22,6 +26,8 @@
 - A time that's earlier than one already given counts as that later time.
 - Nothing happens between calls. A use that arrives while an unload is overdue is warm, and a late
   call skips a pause or a preload that it has missed.
+- A copy of a planner accepts the uses that were open when it was copied, and no later ones of the
+  original's.
 - A key's first use records no gap, and nor does a use that overlaps another.
 - A key's size and startup time are those of its latest use. A load that's under way keeps the ready
   time that it began with.

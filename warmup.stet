@@ -27,11 +27,11 @@ pub type Use<K: Key + Copy + Owned> = pool.Use<K>
 // A load is for a use that's waiting, and a preload is for one that's expected.
 pub type Action<K> = load(K) | preload(K) | unload(K)
 
-// The use has already been ended.
+// The use isn't open in this planner. It has already been ended, or another planner began it.
 pub data AlreadyEnded {}
 
 AlreadyEnded is Shown {
-  fn text(self) -> Text { "this use has already ended" }
+  fn text(self) -> Text { "this use has already ended, or belongs to another planner" }
 }
 
 // A key can't be forgotten while it's in use.
@@ -67,6 +67,7 @@ pub type Planner<K: Key + Copy + Owned> {
 // The budget is in the same unit as the sizes that you report, such as bytes or connections.
 pub fn Planner.new(budget: Size, settings: Settings = Settings {}) -> Planner<K> {
   claim result.budget == budget and result.settings == settings and result.counts() == Counts {}
+  claim every use: Use<K> { not result.pool.is_open(use) }
 
   Planner {
     budget,
@@ -87,11 +88,11 @@ pub fn Planner.begin_use(
   size: Size,
   startup: Span,
   now: MonotonicTime,
-) -> (Use<K>, List<Action<K>>) {
+) -> (Use<K>, List<Action<K>>) uses Random {
   claim @is_safe(result.1) and explains(result.1, old @pool, @pool) and @is_loaded(key)
   claim result.0.key == key and result.0.number == old @pool.use_count and @pool.is_open(result.0)
   claim every use: Use<K> {
-    if (old @pool).is_open(use) { @pool.is_open(use) }
+    @pool.is_open(use) == ((old @pool).is_open(use) or use.is_same_as(result.0))
   }
 
   claim result.0.start == (old @pool).start_at(key, max(old @now, now))
@@ -123,7 +124,7 @@ pub fn Planner.end_use(edit self, use: Use<K>, now: MonotonicTime) -> List<Actio
   }
 
   claim every other: Use<K> {
-    if other.number != use.number and (old @pool).is_open(other) { @pool.is_open(other) }
+    @pool.is_open(other) == ((old @pool).is_open(other) and not other.is_same_as(use))
   }
 
   if not @pool.is_open(use) { fail AlreadyEnded {} }

@@ -55,6 +55,17 @@ test "ending a use twice doesn't end another" {
   expect planner.is_in_use("a")
 }
 
+test "another planner's use is refused, even if its key and number match" {
+  var first = Planner<Text>.new(100)
+  var second = if each(false, true) { copy first } else { Planner<Text>.new(100) }
+  (own, _) = first.begin_use("db", 10, 2s, at(0s))
+  (other, _) = second.begin_use("db", 10, 2s, at(0s))
+  expect own.number == other.number
+  expect first.end_use(other, at(1s)) fails AlreadyEnded {}
+  expect first.advance(at(1h)) == [] and first.is_in_use("db")
+  expect first.end_use(own, at(1h)) == [] and second.end_use(other, at(1h)) == []
+}
+
 test "a use is warm if its unload was overdue, since nobody has unloaded it" {
   var planner = Planner<Text>.new(100)
   _ = touch(edit planner, "a", 0s)

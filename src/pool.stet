@@ -13,14 +13,17 @@ pub type Use<K: Key + Copy + Owned> {
   pub readonly start: Start,
   // How many uses began before this one.
   pub readonly number: Size,
+  // A random number that tells this use from another planner's. It's drawn for each use, and not
+  // once for the planner, since a planner can be copied.
+  pub readonly token: Int,
 }
 
 type Loaded { size: Size, ready_at: MonotonicTime }
 
 pub type Pool<K: Key + Copy + Owned> {
   loaded: Map<K, Loaded>,
-  // The numbers of the uses that haven't ended. A key with none has no entry.
-  open: Map<K, Set<Int>>,
+  // The number and token of each use that hasn't ended. A key with none has no entry.
+  open: Map<K, Set<(Int, Int)>>,
   // Uses are never refused, so this is wide enough for any number of the largest size.
   pub readonly space_used: i128,
   pub readonly use_count: Size,
@@ -45,7 +48,7 @@ pub fn Pool.is_in_use(self, key: K) -> Bool {
 }
 
 pub fn Pool.is_open(self, use: Use<K>) -> Bool {
-  @open.get(use.key) is some(numbers) and numbers.has(use.number)
+  @open.get(use.key) is some(uses) and uses.has((use.number, use.token))
 }
 
 // Counts a use. If it's cold, its resource begins to load.
@@ -54,7 +57,7 @@ pub fn Pool.begin_use(edit self, key: K, size: Size, startup: Span, now: Monoton
   claim result.start == (old self).start_at(key, now)
   claim is_counted_once(old @counts, @counts, result.start)
   claim every use: Use<K> {
-    if (old self).is_open(use) { @is_open(use) }
+    @is_open(use) == ((old self).is_open(use) or use.is_same_as(result))
   }
 
   var start = Start.cold, ready_at = now + startup
@@ -72,19 +75,18 @@ pub fn Pool.begin_use(edit self, key: K, size: Size, startup: Span, now: Monoton
 
   number = @use_count
   @use_count += 1
-  @open.get_or_insert(key, Set()).add(number)
-  Use { key, start, number }
+  token = Random.below(Int.max_value())
+  @open.get_or_insert(key, Set()).add((number, token))
+  Use { key, start, number, token }
 }
 
 pub fn Pool.end_use(edit self, use: Use<K>) {
+  proved require @is_open(use)
   claim every other: Use<K> {
-    if other.number != use.number and (old self).is_open(other) { @is_open(other) }
+    @is_open(other) == ((old self).is_open(other) and not other.is_same_as(use))
   }
 
-  proved require @is_open(use)
-  claim not @is_open(use)
-
-  @open[use.key].swap_remove(use.number)
+  @open[use.key].swap_remove((use.number, use.token))
   if @open[use.key].is_empty() { @open.swap_remove(use.key) }
 }
 
@@ -102,6 +104,10 @@ pub fn Pool.release(edit self, key: K) -> Bool {
 fn Pool.hold(edit self, key: K, resource: Loaded) {
   if @loaded.put(key, resource) is some(earlier) { @space_used -= earlier.size }
   @space_used += resource.size
+}
+
+pub spec fn Use.is_same_as(self, other: Use<K>) -> Bool {
+  @key == other.key and @number == other.number and @token == other.token
 }
 
 // What a use that began at this time would find.
