@@ -62,6 +62,8 @@ pub type Planner<K: Key + Copy + Owned> {
   }
   claim every method { @budget == old @budget and @settings == old @settings }
   claim every method except [begin_use, end_use] { @pool.has_same_uses(old @pool) }
+  // A lost resource may be one that's in use. report_lost claims that it leaves all the others
+  // alone.
   claim every method except [report_lost] { @pool.keeps_those_in_use(old @pool) }
 
 // The budget is in the same unit as the sizes that you report, such as bytes or connections.
@@ -153,6 +155,14 @@ pub fn Planner.advance(edit self, now: MonotonicTime) -> List<Action<K>> {
 // Reports that a load failed, or that a resource went away by itself, as a connection may. Its
 // space is freed and its next use is cold. Uses that are open still have to be ended.
 pub fn Planner.report_lost(edit self, key: K) {
+  claim not @is_loaded(key)
+  claim @space_used() == (old self).space_used() - ((old @pool).resource(key)?.size else 0)
+  claim every other: K {
+    other == key or @pool.resource(other) == (old @pool).resource(other)
+  }
+
+  claim identical(@histories, old @histories) and identical(@timers, old @timers)
+
   @ranking.remove(key)
   _ = @pool.release(key)
 }

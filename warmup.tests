@@ -218,6 +218,16 @@ test "after a failed load, the next use is cold and loads again" {
   expect planner.counts() == Counts { cold: 2 }
 }
 
+test "losing one resource leaves the others as they were" {
+  var planner = Planner<Text>.new(100)
+  _ = planner.begin_use("busy", 1, 2s, at(0s))
+  _ = touch(edit planner, "idle", 0s, 20)
+  _ = touch(edit planner, "lost", 0s, 40)
+  for key in ["lost", "lost", "unknown"] { planner.report_lost(key) }
+  expect planner.space_used() == 21 and planner.is_loaded("busy")
+  expect touch(edit planner, "new", 1s, 80) == [:unload("idle"), :load("new")]
+}
+
 test "a lost resource isn't unloaded, but is still preloaded for its next use" {
   var planner = Planner<Text>.new(100)
   train_hourly(edit planner, "a")

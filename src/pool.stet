@@ -18,7 +18,7 @@ pub type Use<K: Key + Copy + Owned> {
   pub readonly token: Int,
 }
 
-type Loaded { size: Size, ready_at: MonotonicTime }
+pub data Loaded { size: Size, ready_at: MonotonicTime }
 
 pub type Pool<K: Key + Copy + Owned> {
   loaded: Map<K, Loaded>,
@@ -109,6 +109,9 @@ fn Pool.hold(edit self, key: K, resource: Loaded) {
 pub spec fn Use.is_same_as(self, other: Use<K>) -> Bool {
   @key == other.key and @number == other.number and @token == other.token
 }
+
+// What's on record for a resource, or none if it isn't loaded.
+pub spec fn Pool.resource(self, key: K) -> Loaded? { @loaded.get(key) }
 
 // What a use that began at this time would find.
 pub spec fn Pool.start_at(self, key: K, now: MonotonicTime) -> Start {
