@@ -6,9 +6,10 @@
 
 pub module
 
+import ./src/caller { Caller, Report }
 import ./src/histogram
 import ./src/history { History }
-import ./src/keyed_queue { KeyedQueue }
+import ./src/keyed_queue { KeyedQueue, has_no_repeats }
 import ./src/planning
 import ./src/pool { Pool }
 import ./src/ranking { Ranking }
@@ -52,7 +53,15 @@ pub type Planner<K: Key + Copy + Owned> {
   timers: KeyedQueue<K, MonotonicTime>,
   // The resources that may be unloaded to make room.
   ranking: Ranking<K>,
+  // A caller who has made every call so far, and carried out their actions in order.
+  caller: ProofOnly<Caller<K>>,
 }
+  claim not @caller.is_harmed and @caller.budget == @budget and @caller.now == @now
+  claim @caller.space() == @pool.space_used
+  claim every key: K { @caller.held.get(key) == @pool.resource(key) }
+  claim every key, known in @histories {
+    @caller.reports.get(key) == Report { size: known.size, startup: known.startup }
+  }
   // Every unload comes from one of these two, and neither ever holds a key that's in use.
   claim every key: K {
     if @pool.is_in_use(key) { not @timers.has(key) and not @ranking.has(key) }
@@ -61,7 +70,10 @@ pub type Planner<K: Key + Copy + Owned> {
     follows_default_rule(known.plan, known.gaps.gap_count(), @settings)
   }
   claim every method { @budget == old @budget and @settings == old @settings }
-  claim every method except [begin_use, end_use] { @pool.has_same_uses(old @pool) }
+  claim every method except [begin_use, record_use, end_use] { @pool.has_same_uses(old @pool) }
+  claim every method except [begin_use, record_use] {
+    @caller.waiting_for == (old @caller).waiting_for
+  }
   // A lost resource may be one that's in use. report_lost claims that it leaves all the others
   // alone.
   claim every method except [report_lost] { @pool.keeps_those_in_use(old @pool) }
@@ -69,6 +81,7 @@ pub type Planner<K: Key + Copy + Owned> {
 // The budget is in the same unit as the sizes that you report, such as bytes or connections.
 pub fn Planner.new(budget: Size, settings: Settings = Settings {}) -> Planner<K> {
   claim result.budget == budget and result.settings == settings and result.counts() == Counts {}
+  claim identical(result.caller, Caller<K>.new(budget))
   claim every use: Use<K> { not result.pool.is_open(use) }
 
   Planner {
@@ -79,6 +92,7 @@ pub fn Planner.new(budget: Size, settings: Settings = Settings {}) -> Planner<K>
     histories: Map(),
     timers: KeyedQueue.new(),
     ranking: Ranking.new(),
+    caller: proof_only(Caller<K>.new(budget)),
   }
 }
 
@@ -91,25 +105,26 @@ pub fn Planner.begin_use(
   startup: Span,
   now: MonotonicTime,
 ) -> (Use<K>, List<Action<K>>) uses Random {
-  claim @is_safe(result.1) and explains(result.1, old @pool, @pool) and @is_loaded(key)
+  claim @is_safe(result.1) and @is_loaded(key) and @caller.waiting_for is none
+  claim identical(@caller, (old @caller).at(now).begin_use(key, size, startup).carry_out(result.1))
   claim result.0.key == key and result.0.number == old @pool.use_count and @pool.is_open(result.0)
   claim every use: Use<K> {
     @pool.is_open(use) == ((old @pool).is_open(use) or use.is_same_as(result.0))
   }
 
-  claim result.0.start == (old @pool).start_at(key, max(old @now, now))
+  claim result.0.start == (old @caller).at(now).start_of(key)
   claim pool.is_counted_once((old self).counts(), @counts(), result.0.start)
 
-  @now = max(@now, now)
-  @timers.remove(key)
-  @ranking.remove(key)
-  @learn_from_use(key, size, startup)
-  use = @pool.begin_use(key, size, startup, @now)
-
+  @move_to(now)
+  use = @record_use(key, size, startup)
   var actions = List<Action<K>>()
   wanted = @run_timers(edit actions)
   @shed_excess(edit actions)
-  if use.start == :cold { actions.push(:load(key)) }
+  if use.start == :cold {
+    actions.push(:load(key))
+    @caller = proof_only(@caller.after(:load(key)))
+  }
+
   @preload_all(wanted, edit actions)
   (use, actions)
 }
@@ -120,7 +135,9 @@ pub fn Planner.end_use(edit self, use: Use<K>, now: MonotonicTime) -> List<Actio
   claim fails == not (old @pool).is_open(use)
   claim @counts() == (old self).counts()
   claim if succeeds {
-    @is_safe(result) and explains(result, old @pool, @pool) and not @pool.is_open(use)
+    @is_safe(result)
+      and not @pool.is_open(use)
+      and identical(@caller, (old @caller).at(now).carry_out(result))
   } else {
     identical(self, old self)
   }
@@ -130,7 +147,7 @@ pub fn Planner.end_use(edit self, use: Use<K>, now: MonotonicTime) -> List<Actio
   }
 
   if not @pool.is_open(use) { fail AlreadyEnded {} }
-  @now = max(@now, now)
+  @move_to(now)
   @pool.end_use(use)
   if not @pool.is_in_use(use.key) {
     @histories[use.key].idle_since = @now
@@ -142,9 +159,9 @@ pub fn Planner.end_use(edit self, use: Use<K>, now: MonotonicTime) -> List<Actio
 
 // Returns the actions that have come due. If it's called late, it skips those that no longer help.
 pub fn Planner.advance(edit self, now: MonotonicTime) -> List<Action<K>> {
-  claim @is_safe(result) and explains(result, old @pool, @pool)
+  claim @is_safe(result) and identical(@caller, (old @caller).at(now).carry_out(result))
 
-  @now = max(@now, now)
+  @move_to(now)
   var actions = List<Action<K>>()
   wanted = @run_timers(edit actions)
   @shed_excess(edit actions)
@@ -155,23 +172,20 @@ pub fn Planner.advance(edit self, now: MonotonicTime) -> List<Action<K>> {
 // Reports that a load failed, or that a resource went away by itself, as a connection may. Its
 // space is freed and its next use is cold. Uses that are open still have to be ended.
 pub fn Planner.report_lost(edit self, key: K) {
-  claim not @is_loaded(key)
-  claim @space_used() == (old self).space_used() - ((old @pool).resource(key)?.size else 0)
-  claim every other: K {
-    other == key or @pool.resource(other) == (old @pool).resource(other)
-  }
-
+  claim not @is_loaded(key) and identical(@caller, (old @caller).lose(key))
+  claim @pool.differs_only_at(key, old @pool)
   claim identical(@histories, old @histories) and identical(@timers, old @timers)
 
   @ranking.remove(key)
   _ = @pool.release(key)
+  @caller = proof_only(@caller.lose(key))
 }
 
 // Unloads a resource that won't be used again, and drops what was learned about its key.
 pub fn Planner.forget(edit self, key: K) -> List<Action<K>> fails InUse {
   claim fails == (old self).is_in_use(key)
   claim if succeeds {
-    @is_safe(result) and explains(result, old @pool, @pool) and not @is_loaded(key)
+    @is_safe(result) and not @is_loaded(key) and identical(@caller, (old @caller).carry_out(result))
   } else {
     identical(self, old self)
   }
@@ -209,8 +223,27 @@ pub fn Planner.is_loaded(self, key: K) -> Bool { @pool.is_loaded(key) }
 
 pub fn Planner.is_in_use(self, key: K) -> Bool { @pool.is_in_use(key) }
 
+fn Planner.move_to(edit self, now: MonotonicTime) {
+  claim identical(@caller, (old @caller).at(now))
+
+  @now = max(@now, now)
+  @caller = proof_only(@caller.at(now))
+}
+
 // A key's first use has no gap before it, and nor does one that overlaps another.
-fn Planner.learn_from_use(edit self, key: K, size: Size, startup: Span) {
+fn Planner.record_use(edit self, key: K, size: Size, startup: Span) -> Use<K> {
+  claim identical(@caller, (old @caller).begin_use(key, size, startup))
+  claim result.key == key and result.number == old @pool.use_count and @is_loaded(key)
+  claim result.start == (old @caller).start_of(key)
+  claim pool.is_counted_once((old self).counts(), @counts(), result.start)
+  claim every use: Use<K> {
+    @pool.is_open(use) == ((old @pool).is_open(use) or use.is_same_as(result))
+  }
+
+  claim @is_in_use(key) and @caller.waiting_for == (if result.start == :cold { key } else { none })
+
+  @timers.remove(key)
+  @ranking.remove(key)
   ends_gap = @histories.has(key) and not @pool.is_in_use(key)
   edit known = @histories.get_or_insert_by(key, () => History.new(@settings, @now))
   if ends_gap {
@@ -221,17 +254,23 @@ fn Planner.learn_from_use(edit self, key: K, size: Size, startup: Span) {
   known.size = size
   known.startup = startup
   known.plan = planning.plan_for(known.gaps, startup, @settings)
+  @caller = proof_only(@caller.begin_use(key, size, startup))
+  @pool.begin_use(key, size, startup, @now)
 }
 
 // Moves each key whose timer is due into the stage that it has reached, and returns those that are
 // due to be preloaded.
 fn Planner.run_timers(edit self, edit actions: List<Action<K>>) -> List<K> {
-  claim every key in result { not @pool.is_in_use(key) }
+  claim @are_absent(result)
   claim if (old self).is_safe(old actions) { @is_safe(actions) }
-  claim stays_in_step(old @pool, old actions, @pool, actions)
+  claim stays_in_step(old @caller, old actions, @caller, actions)
 
   var wanted = List<K>()
-  for key in @timers.keys_up_to(@now) {
+  due = @timers.keys_up_to(@now)
+  for at, key in due {
+    invariant @are_absent(wanted)
+    invariant every key_wanted in wanted { not due[at..].has(key_wanted) }
+
     match @histories[key].stage_at(@now) {
       :awaited(_) if not @pool.is_loaded(key) => wanted.push(key)
       :kept(until) | :awaited(until) => @keep(key, until)
@@ -252,8 +291,12 @@ fn Planner.run_timers(edit self, edit actions: List<Action<K>>) -> List<K> {
 
 // Unloads idle resources until the rest fit the budget, or until only those in use are left.
 fn Planner.shed_excess(edit self, edit actions: List<Action<K>>) {
+  claim every key: K {
+    if @is_loaded(key) { (old self).is_loaded(key) }
+  }
+
   claim if (old self).is_safe(old actions) { @is_safe(actions) }
-  claim stays_in_step(old @pool, old actions, @pool, actions)
+  claim stays_in_step(old @caller, old actions, @caller, actions)
 
   excess = @pool.space_used - @budget
   if excess <= 0 { return }
@@ -262,19 +305,31 @@ fn Planner.shed_excess(edit self, edit actions: List<Action<K>>) {
 
 // The best goes first, so that no preload displaces another from the same call.
 fn Planner.preload_all(edit self, keys: [K], edit actions: List<Action<K>>) {
-  proved require every key in keys { not @pool.is_in_use(key) }
+  proved require @are_absent(keys)
   claim if (old self).is_safe(old actions) { @is_safe(actions) }
-  claim stays_in_step(old @pool, old actions, @pool, actions)
+  claim stays_in_step(old @caller, old actions, @caller, actions)
 
   var ranked = keys.map(key => (ranking.rank_of(@histories[key], @now), key))
   ranked.sort_by(candidate => candidate.0)
-  for ((saving, _), key) in reverse ranked { @try_preload(key, saving, edit actions) }
+  prove every later in 0..ranked.size {
+    every earlier in 0..later { ranked[earlier].1 != ranked[later].1 }
+  }
+
+  for at, ((saving, _), key) in reverse ranked {
+    invariant every candidate in ranked[..at] { not @is_loaded(candidate.1) }
+
+    @try_preload(key, saving, edit actions)
+  }
 }
 
 fn Planner.try_preload(edit self, key: K, saving: Duration, edit actions: List<Action<K>>) {
-  proved require not @pool.is_in_use(key)
+  proved require not @pool.is_in_use(key) and not @pool.is_loaded(key)
+  claim every other: K {
+    if other != key and @is_loaded(other) { (old self).is_loaded(other) }
+  }
+
   claim if (old self).is_safe(old actions) { @is_safe(actions) }
-  claim stays_in_step(old @pool, old actions, @pool, actions)
+  claim stays_in_step(old @caller, old actions, @caller, actions)
 
   size = @histories[key].size
   @displace(@pool.space_used + size - @budget, saving, edit actions)
@@ -285,13 +340,18 @@ fn Planner.try_preload(edit self, key: K, saving: Duration, edit actions: List<A
 
   @pool.preload(key, size, @now + @histories[key].startup)
   actions.push(:preload(key))
+  @caller = proof_only(@caller.after(:preload(key)))
   @keep(key, @histories[key].expiry())
 }
 
 // Frees space for a preload, if the resources that would go are together expected to save less.
 fn Planner.displace(edit self, space: i128, saving: Duration, edit actions: List<Action<K>>) {
+  claim every key: K {
+    if @is_loaded(key) { (old self).is_loaded(key) }
+  }
+
   claim if (old self).is_safe(old actions) { @is_safe(actions) }
-  claim stays_in_step(old @pool, old actions, @pool, actions)
+  claim stays_in_step(old @caller, old actions, @caller, actions)
 
   if space <= 0 { return }
   lowest = @ranking.lowest(@histories, @now, space, saving)
@@ -310,10 +370,14 @@ fn Planner.keep(edit self, key: K, until: MonotonicTime) {
 fn Planner.unload(edit self, key: K, edit actions: List<Action<K>>) {
   proved require not @pool.is_in_use(key)
   claim if (old self).is_safe(old actions) { @is_safe(actions) }
-  claim stays_in_step(old @pool, old actions, @pool, actions)
+  claim stays_in_step(old @caller, old actions, @caller, actions)
+  claim not @is_loaded(key) and @pool.differs_only_at(key, old @pool)
 
   @ranking.remove(key)
-  if @pool.release(key) { actions.push(:unload(key)) }
+  if @pool.release(key) {
+    actions.push(:unload(key))
+    @caller = proof_only(@caller.after(:unload(key)))
+  }
 }
 
 fn Planner.drop_history(edit self, key: K) {
@@ -342,40 +406,20 @@ spec fn follows_default_rule(plan: Plan, gap_count: Int, settings: Settings) -> 
   }
 }
 
-// Whether a caller who carries out these actions ends up holding a key's resource.
-spec fn is_held_after<K: Key + Copy + Owned>(actions: [Action<K>], key: K, was_held: Bool) -> Bool {
-  last = actions.last() else return was_held
-  match last {
-    :load(other) | :preload(other) if other == key => true
-    :unload(other) if other == key => false
-    else => is_held_after(actions[..actions.size - 1], key, was_held)
-  }
+// These are different keys, and none is loaded or in use.
+spec fn Planner.are_absent(self, keys: [K]) -> Bool {
+  has_no_repeats(keys)
+    and every key in keys { not @pool.is_in_use(key) and not @pool.is_loaded(key) }
 }
 
-// A caller who held what was loaded before, and carries out these actions, holds what's loaded
-// after.
-spec fn explains<K: Key + Copy + Owned>(
-  actions: [Action<K>],
-  before: Pool<K>,
-  after: Pool<K>,
-) -> Bool {
-  every key: K {
-    is_held_after(actions, key, before.is_loaded(key)) == after.is_loaded(key)
-  }
-}
-
-// The same, for a helper that adds to a list of actions.
+// A helper moved the caller on by just the actions that it added to the list.
 spec fn stays_in_step<K: Key + Copy + Owned>(
-  before: Pool<K>,
+  before: Caller<K>,
   earlier: [Action<K>],
-  after: Pool<K>,
+  after: Caller<K>,
   actions: [Action<K>],
 ) -> Bool {
-  every key: K {
-    every was_held: Bool {
-      if is_held_after(earlier, key, was_held) == before.is_loaded(key) {
-        is_held_after(actions, key, was_held) == after.is_loaded(key)
-      }
-    }
+  every first: Caller<K> {
+    if identical(first.carry_out(earlier), before) { identical(first.carry_out(actions), after) }
   }
 }

@@ -39,6 +39,7 @@ pub fn KeyedQueue.lowest_priority(self) -> P? { (try @order.first()).key.0 }
 // Returns the keys from the front of the queue, up to the first one that `accepts` refuses.
 pub fn KeyedQueue.first_keys(self, accepts: fn(K, P) -> Bool) -> List<K> {
   claim every key in result { @has(key) }
+  claim has_no_repeats(result)
 
   var keys = List<K>()
   for entry in @order.iter() {
@@ -51,6 +52,13 @@ pub fn KeyedQueue.first_keys(self, accepts: fn(K, P) -> Bool) -> List<K> {
 
 pub fn KeyedQueue.keys_up_to(self, limit: P) -> List<K> {
   claim every key in result { @has(key) }
+  claim has_no_repeats(result)
 
   @first_keys((_, priority) => priority <= limit)
+}
+
+pub spec fn has_no_repeats<K: Key + Copy + Owned>(keys: [K]) -> Bool {
+  every later in 0..keys.size {
+    every earlier in 0..later { keys[earlier] != keys[later] }
+  }
 }

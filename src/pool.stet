@@ -56,6 +56,14 @@ pub fn Pool.begin_use(edit self, key: K, size: Size, startup: Span, now: Monoton
   claim result.key == key and @is_open(result) and @is_loaded(key)
   claim result.start == (old self).start_at(key, now)
   claim is_counted_once(old @counts, @counts, result.start)
+  claim result.number == old @use_count
+  claim @resource(key)
+    == Loaded { size, ready_at: (old self).resource(key)?.ready_at else (now + startup) }
+  claim @differs_only_at(key, old self)
+  claim every other: K {
+    @is_in_use(other) == (other == key or (old self).is_in_use(other))
+  }
+
   claim every use: Use<K> {
     @is_open(use) == ((old self).is_open(use) or use.is_same_as(result))
   }
@@ -91,11 +99,16 @@ pub fn Pool.end_use(edit self, use: Use<K>) {
 }
 
 pub fn Pool.preload(edit self, key: K, size: Size, ready_at: MonotonicTime) {
+  claim @resource(key) == Loaded { size, ready_at } and @differs_only_at(key, old self)
+
   @hold(key, Loaded { size, ready_at })
 }
 
 // Frees a resource's space, and returns false if it wasn't loaded.
 pub fn Pool.release(edit self, key: K) -> Bool {
+  claim result == (old self).is_loaded(key)
+  claim not @is_loaded(key) and @differs_only_at(key, old self)
+
   resource = @loaded.swap_remove(key) else return false
   @space_used -= resource.size
   true
@@ -112,6 +125,13 @@ pub spec fn Use.is_same_as(self, other: Use<K>) -> Bool {
 
 // What's on record for a resource, or none if it isn't loaded.
 pub spec fn Pool.resource(self, key: K) -> Loaded? { @loaded.get(key) }
+
+// Every other resource is as it was, and the space used has changed only by this one's size.
+pub spec fn Pool.differs_only_at(self, key: K, earlier: Pool<K>) -> Bool {
+  @space_used - (@resource(key)?.size else 0)
+      == earlier.space_used - (earlier.resource(key)?.size else 0)
+    and every other: K { other == key or @resource(other) == earlier.resource(other) }
+}
 
 // What a use that began at this time would find.
 pub spec fn Pool.start_at(self, key: K, now: MonotonicTime) -> Start {
