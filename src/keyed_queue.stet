@@ -11,16 +11,24 @@ pub type KeyedQueue<K: Key + Copy + Owned, P: Key + Ordered + Copy + Owned> {
 }
   claim @order.is_valid()
   claim every entry in @order.entries() { @places.get(entry.value) == entry.key }
+  claim every key, place in @places { @order.get(place) == key and place.1 < @next_serial }
 
 pub fn KeyedQueue.new() -> KeyedQueue<K, P> {
+  claim every key: K { not result.has(key) }
+
   KeyedQueue { places: Map(), order: SortedMap.new(), next_serial: 0 }
 }
 
 pub fn KeyedQueue.has(self, key: K) -> Bool { @places.has(key) }
 
+pub spec fn KeyedQueue.priority(self, key: K) -> P? { (try @places.get(key)).0 }
+
 // Adds a key, or moves it if it's already there.
 pub fn KeyedQueue.set(edit self, key: K, priority: P) {
-  claim every other: K { @has(other) == (other == key or (old self).has(other)) }
+  claim @priority(key) == priority
+  claim every other: K {
+    other == key or @priority(other) == (old self).priority(other)
+  }
 
   place = (priority, @next_serial)
   @next_serial += 1
@@ -29,7 +37,10 @@ pub fn KeyedQueue.set(edit self, key: K, priority: P) {
 }
 
 pub fn KeyedQueue.remove(edit self, key: K) {
-  claim every other: K { @has(other) == (other != key and (old self).has(other)) }
+  claim not @has(key)
+  claim every other: K {
+    other == key or @priority(other) == (old self).priority(other)
+  }
 
   if @places.swap_remove(key) is some(place) { _ = @order.remove(place) }
 }
@@ -38,11 +49,12 @@ pub fn KeyedQueue.lowest_priority(self) -> P? { (try @order.first()).key.0 }
 
 // Returns the keys from the front of the queue, up to the first one that `accepts` refuses.
 pub fn KeyedQueue.first_keys(self, accepts: fn(K, P) -> Bool) -> List<K> {
-  claim every key in result { @has(key) }
-  claim has_no_repeats(result)
+  claim @starts_with(result)
 
   var keys = List<K>()
   for entry in @order.iter() {
+    invariant @starts_with(keys) and _rest.entries() == @order.entries()[keys.size..]
+
     if not accepts(entry.value, entry.key.0) { break }
     keys.push(entry.value)
   }
@@ -51,10 +63,40 @@ pub fn KeyedQueue.first_keys(self, accepts: fn(K, P) -> Bool) -> List<K> {
 }
 
 pub fn KeyedQueue.keys_up_to(self, limit: P) -> List<K> {
-  claim every key in result { @has(key) }
+  claim every key: K {
+    result.has(key) == (@priority(key) is some(priority) and priority <= limit)
+  }
+
   claim has_no_repeats(result)
 
-  @first_keys((_, priority) => priority <= limit)
+  keys = @first_keys((_, priority) => priority <= limit)
+  spec entries = @order.entries()
+  prove every at in 0..keys.size { entries[at].key.0 <= limit }
+  prove if keys.size < entries.size { entries[keys.size].key.0 > limit }
+  prove every at in keys.size..entries.size { entries[at].key.0 > limit }
+  proof front_is_lowest(self, keys)
+  keys
+}
+
+pub spec fn KeyedQueue.starts_with(self, keys: [K]) -> Bool {
+  keys.size <= @order.entries().size and every at, key in keys { key == @order.entries()[at].value }
+}
+
+// Each key at the front has the lowest priority of all those that don't come before it.
+pub proof fn front_is_lowest<K: Key + Copy + Owned, P: Key + Ordered + Copy + Owned>(
+  queue: KeyedQueue<K, P>,
+  keys: [K],
+) {
+  require queue.starts_with(keys)
+  claim has_no_repeats(keys)
+  claim every key in keys { queue.has(key) }
+  claim every at, key in keys {
+    every other: K {
+      if queue.priority(key) is some(own) and queue.priority(other) is some(its) and its < own {
+        keys[..at].has(other)
+      }
+    }
+  }
 }
 
 pub spec fn has_no_repeats<K: Key + Copy + Owned>(keys: [K]) -> Bool {
