@@ -25,6 +25,7 @@ fn bin_index(gap: Span) -> u16 {
 }
 
 pub type Bin { index: u16, pub readonly count: u32 }
+  claim @index < edges.size - 1
 
 pub fn Bin.start(self) -> Duration { edges[@index] }
 
@@ -36,6 +37,9 @@ pub type Histogram {
   pub readonly bins: List<Bin> = [],  // Only those that hold a gap, with the shortest first.
   recent: Deque<u16> = Deque(),       // The bin of each gap, with the oldest first.
 }
+  claim every later in 0..@bins.size {
+    every earlier in 0..later { @bins[earlier].index < @bins[later].index }
+  }
 
 pub fn Histogram.new() -> Histogram { Histogram {} }
 
@@ -65,3 +69,27 @@ fn Histogram.remove(edit self, index: u16) {
 }
 
 fn Histogram.position(self, index: u16) -> Int { @bins.partition_point(bin => bin.index < index) }
+
+pub proof fn bins_end_in_order(histogram: Histogram) {
+  spec bins = histogram.bins
+  claim every later in 0..bins.size {
+    every earlier in 0..later { bins[earlier].end() <= bins[later].end() }
+  }
+
+  prove every later in 0..bins.size {
+    every earlier in 0..later { bins[earlier].end() <= bins[later].end() }
+  } by {
+    edges_ascend(Int(bins[earlier].index) + 1, Int(bins[later].index) + 1)
+  }
+}
+
+proof fn edges_ascend(earlier: Int, later: Int) {
+  require 0 <= earlier <= later < edges.size
+  claim edges[earlier] <= edges[later]
+  decreases later
+
+  if earlier < later {
+    edges_ascend(earlier, later - 1)
+    prove edges[later - 1] <= edges[later]
+  }
+}

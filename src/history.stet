@@ -60,6 +60,8 @@ pub fn History.next_try(self, now: MonotonicTime) -> MonotonicTime {
 // The startup time that having the resource loaded is expected to save. That's its startup time,
 // multiplied by the chance that its next use comes before the plan unloads it anyway.
 pub fn History.expected_saving(self, now: MonotonicTime) -> Duration {
+  claim result == @saving_at(now)
+
   (:kept(until) | :awaited(until)) = @stage_at(now) else return 0s
   if @plan.policy == :default { return @startup / 2 }
 
@@ -71,13 +73,76 @@ pub fn History.expected_saving(self, now: MonotonicTime) -> Duration {
   micros * 1us
 }
 
-// When the expected saving may next change, if the stage doesn't change first.
+// When the expected saving may next change, which is at the end of the stage or of a bin.
 pub fn History.next_review(self, now: MonotonicTime) -> MonotonicTime? {
-  if @plan.policy == :default { return none }
-  @idle_since + (try @bins_ahead(now).first()).end()
+  claim if result is some(review) { now < review }
+  claim every later: MonotonicTime {
+    if now <= later and (result is not some(review) or later < review) {
+      @saving_at(later) == @saving_at(now)
+    }
+  } by {
+    if now <= later and (result is not some(review) or later < review) {
+      same_saving(self, now, later)
+    }
+  }
+
+  (:kept(until) | :paused(until) | :awaited(until)) = @stage_at(now) else return none
+  stage_end = min(until, @expiry())
+  if @plan.policy == :default { return stage_end }
+  bin = @bins_ahead(now).first() else return stage_end
+  min(@idle_since + bin.end(), stage_end)
 }
 
 // The bins in which the current gap could still end.
 fn History.bins_ahead(self, now: MonotonicTime) -> [Bin] {
-  @gaps.bins[@gaps.bins.partition_point(bin => @idle_since + bin.end() <= now)..]
+  claim result == @possible_at(now)
+
+  proof histogram.bins_end_in_order(@gaps)
+  passed = @gaps.bins.partition_point(bin => @idle_since + bin.end() <= now)
+  prove every at in 0..passed { @idle_since + @gaps.bins[at].end() <= now }
+  prove every at in passed..@gaps.bins.size { now < @idle_since + @gaps.bins[at].end() }
+  prove @gaps.bins[..passed].filter(bin => now < @idle_since + bin.end()) == []
+  prove @gaps.bins[passed..].filter(bin => now < @idle_since + bin.end()) == @gaps.bins[passed..]
+  @gaps.bins[passed..]
+}
+
+// The expected saving, as NOTES.md defines it.
+pub spec fn History.saving_at(self, now: MonotonicTime) -> Duration {
+  opaque
+
+  claim 0s <= result <= @startup
+
+  (:kept(until) | :awaited(until)) = @stage_at(now) else return 0s
+  if @plan.policy == :default { return @startup / 2 }
+  possible = @possible_at(now)
+  in_time = possible.sum(bin => if @idle_since + bin.start() < until { Int(bin.count) } else { 0 })
+  (@startup.micros() * in_time / (possible.sum(bin => Int(bin.count)) + 1)) * 1us
+}
+
+spec fn History.possible_at(self, now: MonotonicTime) -> [Bin] {
+  opaque
+  @gaps.bins.filter(bin => now < @idle_since + bin.end())
+}
+
+// No gap is ruled out until the first of the possible bins has ended.
+proof fn same_bins_possible(known: History, now: MonotonicTime, later: MonotonicTime) {
+  require now <= later
+  require known.possible_at(now).first() is not some(bin) or later < known.idle_since + bin.end()
+  claim known.possible_at(later) == known.possible_at(now)
+
+  histogram.bins_end_in_order(known.gaps)
+  prove every bin in known.possible_at(now) { later < known.idle_since + bin.end() }
+  prove every bin in known.gaps.bins {
+    (later < known.idle_since + bin.end()) == (now < known.idle_since + bin.end())
+  }
+}
+
+proof fn same_saving(known: History, now: MonotonicTime, later: MonotonicTime) {
+  require now <= later and known.stage_at(later) == known.stage_at(now)
+  require known.plan.policy == :default
+    or known.possible_at(now).first() is not some(bin)
+    or later < known.idle_since + bin.end()
+  claim known.saving_at(later) == known.saving_at(now)
+
+  if known.plan.policy != :default { same_bins_possible(known, now, later) }
 }
