@@ -12,7 +12,7 @@ import ./src/history { History }
 import ./src/keyed_queue { KeyedQueue, has_no_repeats }
 import ./src/planning
 import ./src/pool { Pool }
-import ./src/ranking { Ranking }
+import ./src/ranking { Ranking, rank_at }
 
 pub type Span = histogram.Span          // A Duration that isn't negative.
 pub type Capacity = histogram.Capacity  // A u32 that's at least 1.
@@ -27,6 +27,9 @@ pub type Use<K: Key + Copy + Owned> = pool.Use<K>
 
 // A load is for a use that's waiting, and a preload is for one that's expected.
 pub type Action<K> = load(K) | preload(K) | unload(K)
+
+// Why a resource is unloaded.
+type Cause = plan | space | request
 
 // The use isn't open in this planner. It has already been ended, or another planner began it.
 pub data AlreadyEnded {}
@@ -66,6 +69,8 @@ pub type Planner<K: Key + Copy + Owned> {
   claim every key: K {
     if @pool.is_in_use(key) { not @timers.has(key) and not @ranking.has(key) }
   }
+  claim every key: K { @ranking.has(key) == @pool.is_spare(key) }
+  claim @ranking.is_fresh(@histories, @now)
   claim every _, known in @histories {
     follows_default_rule(known.plan, known.gaps.gap_count(), @settings)
   }
@@ -152,6 +157,7 @@ pub fn Planner.end_use(edit self, use: Use<K>, now: MonotonicTime) -> List<Actio
   if not @pool.is_in_use(use.key) {
     @histories[use.key].idle_since = @now
     @timers.set(use.key, @now)
+    if @pool.is_spare(use.key) { @ranking.add(use.key, @now) }
   }
 
   @advance(now)
@@ -192,7 +198,7 @@ pub fn Planner.forget(edit self, key: K) -> List<Action<K>> fails InUse {
 
   if @pool.is_in_use(key) { fail InUse {} }
   var actions = List<Action<K>>()
-  @unload(key, edit actions)
+  @unload(key, :request, edit actions)
   @drop_history(key)
   actions
 }
@@ -269,17 +275,20 @@ fn Planner.run_timers(edit self, edit actions: List<Action<K>>) -> List<K> {
   due = @timers.keys_up_to(@now)
   for at, key in due {
     invariant @are_absent(wanted)
-    invariant every key_wanted in wanted { not due[at..].has(key_wanted) }
+    invariant every earlier in wanted { not due[at..].has(earlier) }
+    invariant @pool.has_same_uses(old @pool)
 
+    prove not @pool.is_in_use(key)
     match @histories[key].stage_at(@now) {
       :awaited(_) if not @pool.is_loaded(key) => wanted.push(key)
-      :kept(until) | :awaited(until) => @keep(key, until)
+      // The timer stays if the resource is unloaded to make room, so it isn't loaded again.
+      :kept(until) | :awaited(until) => @timers.set(key, until)
       :paused(until) => {
-        @unload(key, edit actions)
+        @unload(key, :plan, edit actions)
         @timers.set(key, until)
       }
       :expired => {
-        @unload(key, edit actions)
+        @unload(key, :plan, edit actions)
         forget_at = @histories[key].idle_since + @settings.forget_after
         if @now < forget_at { @timers.set(key, forget_at) } else { @drop_history(key) }
       }
@@ -300,7 +309,8 @@ fn Planner.shed_excess(edit self, edit actions: List<Action<K>>) {
 
   excess = @pool.space_used - @budget
   if excess <= 0 { return }
-  for key in @ranking.lowest(@histories, @now, excess).keys { @unload(key, edit actions) }
+  lowest = @ranking.lowest(@histories, @now, excess)
+  @make_room(lowest.keys, edit actions)
 }
 
 // The best goes first, so that no preload displaces another from the same call.
@@ -341,7 +351,8 @@ fn Planner.try_preload(edit self, key: K, saving: Duration, edit actions: List<A
   @pool.preload(key, size, @now + @histories[key].startup)
   actions.push(:preload(key))
   @caller = proof_only(@caller.after(:preload(key)))
-  @keep(key, @histories[key].expiry())
+  @timers.set(key, @histories[key].expiry())
+  if @pool.is_spare(key) { @ranking.add(key, @now) }
 }
 
 // Frees space for a preload, if the resources that would go are together expected to save less.
@@ -356,19 +367,32 @@ fn Planner.displace(edit self, space: i128, saving: Duration, edit actions: List
   if space <= 0 { return }
   lowest = @ranking.lowest(@histories, @now, space, saving)
   if lowest.space < space or lowest.saving >= saving { return }
-  for key in lowest.keys { @unload(key, edit actions) }
+  @make_room(lowest.keys, edit actions)
 }
 
-// The timer stays if the resource is unloaded to make room, so it isn't loaded again in this stage.
-fn Planner.keep(edit self, key: K, until: MonotonicTime) {
-  proved require not @pool.is_in_use(key)
+// Unloads keys that were taken from the bottom of the ranking.
+fn Planner.make_room(edit self, keys: [K], edit actions: List<Action<K>>) {
+  proved require @ranking.starts_with(keys, @histories, @now)
+  claim every key: K {
+    @is_loaded(key) == ((old self).is_loaded(key) and not keys.has(key))
+  }
 
-  @timers.set(key, until)
-  if @pool.is_loaded(key) and @histories[key].size > 0 { @ranking.review(key, @now) }
+  claim if (old self).is_safe(old actions) { @is_safe(actions) }
+  claim stays_in_step(old @caller, old actions, @caller, actions)
+
+  for at, key in keys {
+    invariant every other: K {
+      @pool.resource(other)
+        == if keys[..at].has(other) { none } else { (old @pool).resource(other) }
+    }
+
+    @unload(key, :space, edit actions)
+  }
 }
 
-fn Planner.unload(edit self, key: K, edit actions: List<Action<K>>) {
-  proved require not @pool.is_in_use(key)
+// Every unload is made here, and its caller has to prove that there's cause for it.
+fn Planner.unload(edit self, key: K, cause: Cause, edit actions: List<Action<K>>) {
+  proved require not @pool.is_in_use(key) and @has_cause(key, cause)
   claim if (old self).is_safe(old actions) { @is_safe(actions) }
   claim stays_in_step(old @caller, old actions, @caller, actions)
   claim not @is_loaded(key) and @pool.differs_only_at(key, old @pool)
@@ -381,6 +405,8 @@ fn Planner.unload(edit self, key: K, edit actions: List<Action<K>>) {
 }
 
 fn Planner.drop_history(edit self, key: K) {
+  proved require not @is_loaded(key)
+
   @timers.remove(key)
   @histories.swap_remove(key)
 }
@@ -393,6 +419,18 @@ spec fn Planner.is_safe(self, actions: [Action<K>]) -> Bool {
       :preload(_) => @pool.space_used <= @budget
       :load(key) => @pool.is_in_use(key)
     }
+  }
+}
+
+// What's unloaded for space ranks no higher than anything else that could go in its place.
+spec fn Planner.has_cause(self, key: K, cause: Cause) -> Bool {
+  known = @histories.get(key) else return cause == :request
+  match cause {
+    :plan => known.stage_at(@now) is :paused(_) | :expired
+    :space => @pool.is_spare(key) and every other, rival in @histories {
+      if @pool.is_spare(other) { rank_at(known, @now) <= rank_at(rival, @now) }
+    }
+    :request => true
   }
 }
 

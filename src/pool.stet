@@ -47,6 +47,13 @@ pub fn Pool.is_in_use(self, key: K) -> Bool {
   @open.has(key)
 }
 
+// Whether unloading the resource is allowed, and would free some space.
+pub fn Pool.is_spare(self, key: K) -> Bool {
+  claim result == (not @is_in_use(key) and @resource(key) is some(resource) and resource.size > 0)
+
+  (@loaded.get(key)?.size else 0) > 0 and not @open.has(key)
+}
+
 pub fn Pool.is_open(self, use: Use<K>) -> Bool {
   @open.get(use.key) is some(uses) and uses.has((use.number, use.token))
 }
@@ -92,6 +99,10 @@ pub fn Pool.end_use(edit self, use: Use<K>) {
   proved require @is_open(use)
   claim every other: Use<K> {
     @is_open(other) == ((old self).is_open(other) and not other.is_same_as(use))
+  }
+
+  claim every other: K {
+    other == use.key or @is_in_use(other) == (old self).is_in_use(other)
   }
 
   @open[use.key].swap_remove((use.number, use.token))

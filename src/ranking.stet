@@ -10,6 +10,8 @@ import ./keyed_queue { KeyedQueue }
 pub type Rank = (Duration, Int)
 
 pub fn rank_of(known: History, now: MonotonicTime) -> Rank {
+  claim result == rank_at(known, now)
+
   (known.expected_saving(now), known.latest_use)
 }
 
@@ -22,15 +24,23 @@ pub type Ranking<K: Key + Copy + Owned> {
 pub data Lowest<K> { keys: List<K>, space: i128, saving: Duration }
 
 pub fn Ranking.new() -> Ranking<K> {
+  claim every key: K { not result.has(key) }
+
   Ranking { ranks: KeyedQueue.new(), reviews: KeyedQueue.new() }
 }
 
 pub fn Ranking.has(self, key: K) -> Bool { @ranks.has(key) or @reviews.has(key) }
 
-// Adds a key, or notes that its rank has changed.
-pub fn Ranking.review(edit self, key: K, now: MonotonicTime) { @reviews.set(key, now) }
+// Adds a key, whose rank is worked out when it's first needed.
+pub fn Ranking.add(edit self, key: K, now: MonotonicTime) {
+  claim @reviews.priority(key) == now and @differs_only_at(key, old self)
+
+  @reviews.set(key, now)
+}
 
 pub fn Ranking.remove(edit self, key: K) {
+  claim not @has(key) and @differs_only_at(key, old self)
+
   @ranks.remove(key)
   @reviews.remove(key)
 }
@@ -44,8 +54,10 @@ pub fn Ranking.lowest(
   space_needed: i128,
   saving_limit: Duration? = none,
 ) -> Lowest<K> {
-  claim every key in result.keys { @has(key) }
+  proved require @is_fresh(histories, now)
+  claim @is_fresh(histories, now)
   claim every key: K { @has(key) == (old self).has(key) }
+  claim @starts_with(result.keys, histories, now)
 
   @refresh(histories, now)
   var space: i128 = 0, saving = 0s
@@ -56,13 +68,26 @@ pub fn Ranking.lowest(
     true
   })
 
+  proof keyed_queue.front_is_lowest(@ranks, keys)
   Lowest { keys, space, saving }
 }
 
 fn Ranking.refresh(edit self, histories: Map<K, History>, now: MonotonicTime) {
+  proved require @is_fresh(histories, now)
+  claim @is_fresh(histories, now)
   claim every key: K { @has(key) == (old self).has(key) }
+  claim every key: K {
+    if @has(key) { @ranks.priority(key) == rank_at(histories[key], now) }
+  }
 
-  for key in @reviews.keys_up_to(now) {
+  due = @reviews.keys_up_to(now)
+  for at, key in due {
+    invariant @is_fresh(histories, now)
+    invariant every other: K { @has(other) == (old self).has(other) }
+    invariant every other: K {
+      if @reviews.priority(other) is some(time) and time <= now { due[at..].has(other) }
+    }
+
     known = histories[key]
     @ranks.set(key, rank_of(known, now))
     if known.next_review(now) is some(time) {
@@ -70,5 +95,53 @@ fn Ranking.refresh(edit self, histories: Map<K, History>, now: MonotonicTime) {
     } else {
       @reviews.remove(key)
     }
+  }
+}
+
+pub spec fn rank_at(known: History, now: MonotonicTime) -> Rank {
+  (known.saving_at(now), known.latest_use)
+}
+
+// These are different keys of the ranking, and each is the lowest of those that don't come before
+// it.
+pub spec fn Ranking.starts_with(
+  self,
+  keys: [K],
+  histories: Map<K, History>,
+  now: MonotonicTime,
+) -> Bool {
+  keyed_queue.has_no_repeats(keys) and every at, key in keys {
+    @has(key) and histories.get(key) is some(known) and every other, rival in histories {
+      if @has(other) and rank_at(rival, now) < rank_at(known, now) { keys[..at].has(other) }
+    }
+  }
+}
+
+// Each key's stored rank is right from now until its review.
+pub spec fn Ranking.is_fresh(self, histories: Map<K, History>, now: MonotonicTime) -> Bool {
+  every key: K {
+    if @has(key) {
+      histories.get(key) is some(known)
+        and holds_until(@ranks.priority(key), @reviews.priority(key), known, now)
+    }
+  }
+}
+
+spec fn holds_until(
+  rank: Rank?,
+  review: MonotonicTime?,
+  known: History,
+  now: MonotonicTime,
+) -> Bool {
+  every later: MonotonicTime {
+    if now <= later and (review is not some(time) or later < time) { rank == rank_at(known, later) }
+  }
+}
+
+pub spec fn Ranking.differs_only_at(self, key: K, earlier: Ranking<K>) -> Bool {
+  every other: K {
+    other == key
+      or (@ranks.priority(other) == earlier.ranks.priority(other)
+        and @reviews.priority(other) == earlier.reviews.priority(other))
   }
 }
