@@ -12,7 +12,7 @@ import ./src/history { History }
 import ./src/keyed_queue { KeyedQueue, has_no_repeats }
 import ./src/planning
 import ./src/pool { Pool }
-import ./src/ranking { Ranking, rank_at }
+import ./src/ranking { Ranking, rank_at, total_saving }
 
 pub type Span = histogram.Span          // A Duration that isn't negative.
 pub type Capacity = histogram.Capacity  // A u32 that's at least 1.
@@ -334,6 +334,8 @@ fn Planner.preload_all(edit self, keys: [K], edit actions: List<Action<K>>) {
 
 fn Planner.try_preload(edit self, key: K, saving: Duration, edit actions: List<Action<K>>) {
   proved require not @pool.is_in_use(key) and not @pool.is_loaded(key)
+  proved require @histories.get(key) is some(known) and saving == known.saving_at(@now)
+  claim @gives_up_less_than(saving, old actions, actions)
   claim every other: K {
     if other != key and @is_loaded(other) { (old self).is_loaded(other) }
   }
@@ -357,6 +359,7 @@ fn Planner.try_preload(edit self, key: K, saving: Duration, edit actions: List<A
 
 // Frees space for a preload, if the resources that would go are together expected to save less.
 fn Planner.displace(edit self, space: i128, saving: Duration, edit actions: List<Action<K>>) {
+  claim @gives_up_less_than(saving, old actions, actions)
   claim every key: K {
     if @is_loaded(key) { (old self).is_loaded(key) }
   }
@@ -373,6 +376,7 @@ fn Planner.displace(edit self, space: i128, saving: Duration, edit actions: List
 // Unloads keys that were taken from the bottom of the ranking.
 fn Planner.make_room(edit self, keys: [K], edit actions: List<Action<K>>) {
   proved require @ranking.starts_with(keys, @histories, @now)
+  claim unloaded(actions) == unloaded(old actions) + keys
   claim every key: K {
     @is_loaded(key) == ((old self).is_loaded(key) and not keys.has(key))
   }
@@ -381,6 +385,7 @@ fn Planner.make_room(edit self, keys: [K], edit actions: List<Action<K>>) {
   claim stays_in_step(old @caller, old actions, @caller, actions)
 
   for at, key in keys {
+    invariant unloaded(actions) == unloaded(old actions) + keys[..at]
     invariant every other: K {
       @pool.resource(other)
         == if keys[..at].has(other) { none } else { (old @pool).resource(other) }
@@ -396,6 +401,7 @@ fn Planner.unload(edit self, key: K, cause: Cause, edit actions: List<Action<K>>
   claim if (old self).is_safe(old actions) { @is_safe(actions) }
   claim stays_in_step(old @caller, old actions, @caller, actions)
   claim not @is_loaded(key) and @pool.differs_only_at(key, old @pool)
+  claim if (old self).is_loaded(key) { unloaded(actions) == unloaded(old actions) + [key] }
 
   @ranking.remove(key)
   if @pool.release(key) {
@@ -432,6 +438,23 @@ spec fn Planner.has_cause(self, key: K, cause: Cause) -> Bool {
     }
     :request => true
   }
+}
+
+// Whatever was unloaded since the earlier list is together expected to save less than this.
+spec fn Planner.gives_up_less_than(
+  self,
+  saving: Duration,
+  earlier: [Action<K>],
+  actions: [Action<K>],
+) -> Bool {
+  unloaded(actions) == unloaded(earlier)
+    or total_saving(unloaded(actions), @histories, @now)
+        - total_saving(unloaded(earlier), @histories, @now)
+      < saving.micros()
+}
+
+spec fn unloaded<K: Key + Copy + Owned>(actions: [Action<K>]) -> [K] {
+  actions.flat_map(action => if action is :unload(key) { [key] } else { [] })
 }
 
 spec fn follows_default_rule(plan: Plan, gap_count: Int, settings: Settings) -> Bool {

@@ -58,16 +58,22 @@ pub fn Ranking.lowest(
   claim @is_fresh(histories, now)
   claim every key: K { @has(key) == (old self).has(key) }
   claim @starts_with(result.keys, histories, now)
+  claim result.saving.micros() == min(total_saving(result.keys, histories, now), 1 << 60)
 
   @refresh(histories, now)
   var space: i128 = 0, saving = 0s
+  spec var taken: [K] = []
   keys = @ranks.first_keys((key, rank) => {
+    invariant saving.micros() == min(total_saving(taken, histories, now), 1 << 60)
+
     if space >= space_needed or (saving_limit is some(limit) and saving >= limit) { return false }
     space += histories[key].size
     saving += rank.0
+    spec taken = taken + [key]
     true
   })
 
+  prove keys == taken
   proof keyed_queue.front_is_lowest(@ranks, keys)
   Lowest { keys, space, saving }
 }
@@ -100,6 +106,15 @@ fn Ranking.refresh(edit self, histories: Map<K, History>, now: MonotonicTime) {
 
 pub spec fn rank_at(known: History, now: MonotonicTime) -> Rank {
   (known.saving_at(now), known.latest_use)
+}
+
+// In microseconds, since a sum of Durations would be clamped.
+pub spec fn total_saving<K: Key + Copy + Owned>(
+  keys: [K],
+  histories: Map<K, History>,
+  now: MonotonicTime,
+) -> Int {
+  keys.sum(key => if histories.get(key) is some(known) { known.saving_at(now).micros() } else { 0 })
 }
 
 // These are different keys of the ranking, and each is the lowest of those that don't come before
