@@ -74,6 +74,7 @@ pub type Planner<K: Key + Copy + Owned> {
   claim every _, known in @histories {
     follows_default_rule(known.plan, known.gaps.gap_count(), @settings)
   }
+  claim every _, known in @histories { known.gaps.gap_count() <= @settings.max_gaps }
   claim every method { @budget == old @budget and @settings == old @settings }
   claim every method except [begin_use, record_use, end_use] { @pool.has_same_uses(old @pool) }
   claim every method except [begin_use, record_use] {
@@ -119,6 +120,7 @@ pub fn Planner.begin_use(
 
   claim result.0.start == (old @caller).at(now).start_of(key)
   claim pool.is_counted_once((old self).counts(), @counts(), result.0.start)
+  claim @gap_count(key) == (old self).gap_count_after_use(key)
 
   @move_to(now)
   use = @record_use(key, size, startup)
@@ -242,6 +244,7 @@ fn Planner.record_use(edit self, key: K, size: Size, startup: Span) -> Use<K> {
   claim result.key == key and result.number == old @pool.use_count and @is_loaded(key)
   claim result.start == (old @caller).start_of(key)
   claim pool.is_counted_once((old self).counts(), @counts(), result.start)
+  claim @gap_count(key) == (old self).gap_count_after_use(key)
   claim every use: Use<K> {
     @pool.is_open(use) == ((old @pool).is_open(use) or use.is_same_as(result))
   }
@@ -267,35 +270,55 @@ fn Planner.record_use(edit self, key: K, size: Size, startup: Span) -> Use<K> {
 // Moves each key whose timer is due into the stage that it has reached, and returns those that are
 // due to be preloaded.
 fn Planner.run_timers(edit self, edit actions: List<Action<K>>) -> List<K> {
-  claim @are_absent(result)
+  claim @are_awaited(result)
+  claim every key: K {
+    if @is_in_use(key) { @gap_count(key) == (old self).gap_count(key) }
+  }
+
   claim if (old self).is_safe(old actions) { @is_safe(actions) }
   claim stays_in_step(old @caller, old actions, @caller, actions)
 
   var wanted = List<K>()
   due = @timers.keys_up_to(@now)
   for at, key in due {
-    invariant @are_absent(wanted)
+    invariant @are_awaited(wanted)
     invariant every earlier in wanted { not due[at..].has(earlier) }
     invariant @pool.has_same_uses(old @pool)
 
-    prove not @pool.is_in_use(key)
-    match @histories[key].stage_at(@now) {
-      :awaited(_) if not @pool.is_loaded(key) => wanted.push(key)
-      // The timer stays if the resource is unloaded to make room, so it isn't loaded again.
-      :kept(until) | :awaited(until) => @timers.set(key, until)
-      :paused(until) => {
-        @unload(key, :plan, edit actions)
-        @timers.set(key, until)
-      }
-      :expired => {
-        @unload(key, :plan, edit actions)
-        forget_at = @histories[key].idle_since + @settings.forget_after
-        if @now < forget_at { @timers.set(key, forget_at) } else { @drop_history(key) }
-      }
-    }
+    if @run_timer(key, edit actions) { wanted.push(key) }
   }
 
   wanted
+}
+
+// Returns true if the key is due to be preloaded.
+fn Planner.run_timer(edit self, key: K, edit actions: List<Action<K>>) -> Bool {
+  proved require not @pool.is_in_use(key)
+  claim if result { @is_awaited(key) }
+  claim @pool.differs_only_at(key, old @pool)
+  claim every other: K {
+    other == key or identical(@histories.get(other), (old @histories).get(other))
+  }
+
+  claim if (old self).is_safe(old actions) { @is_safe(actions) }
+  claim stays_in_step(old @caller, old actions, @caller, actions)
+
+  match @histories[key].stage_at(@now) {
+    :awaited(_) if not @pool.is_loaded(key) => return true
+    // The timer stays if the resource is unloaded to make room, so it isn't loaded again.
+    :kept(until) | :awaited(until) => @timers.set(key, until)
+    :paused(until) => {
+      @unload(key, :plan, edit actions)
+      @timers.set(key, until)
+    }
+    :expired => {
+      @unload(key, :plan, edit actions)
+      forget_at = @histories[key].idle_since + @settings.forget_after
+      if @now < forget_at { @timers.set(key, forget_at) } else { @drop_history(key) }
+    }
+  }
+
+  false
 }
 
 // Unloads idle resources until the rest fit the budget, or until only those in use are left.
@@ -315,7 +338,7 @@ fn Planner.shed_excess(edit self, edit actions: List<Action<K>>) {
 
 // The best goes first, so that no preload displaces another from the same call.
 fn Planner.preload_all(edit self, keys: [K], edit actions: List<Action<K>>) {
-  proved require @are_absent(keys)
+  proved require @are_awaited(keys)
   claim if (old self).is_safe(old actions) { @is_safe(actions) }
   claim stays_in_step(old @caller, old actions, @caller, actions)
 
@@ -333,7 +356,7 @@ fn Planner.preload_all(edit self, keys: [K], edit actions: List<Action<K>>) {
 }
 
 fn Planner.try_preload(edit self, key: K, saving: Duration, edit actions: List<Action<K>>) {
-  proved require not @pool.is_in_use(key) and not @pool.is_loaded(key)
+  proved require @is_awaited(key) and @gap_count(key) >= @settings.min_gaps
   proved require @histories.get(key) is some(known) and saving == known.saving_at(@now)
   claim @gives_up_less_than(saving, old actions, actions)
   claim every other: K {
@@ -467,10 +490,21 @@ spec fn follows_default_rule(plan: Plan, gap_count: Int, settings: Settings) -> 
   }
 }
 
-// These are different keys, and none is loaded or in use.
-spec fn Planner.are_absent(self, keys: [K]) -> Bool {
-  has_no_repeats(keys)
-    and every key in keys { not @pool.is_in_use(key) and not @pool.is_loaded(key) }
+// These are different keys that are all due to be preloaded.
+spec fn Planner.are_awaited(self, keys: [K]) -> Bool {
+  has_no_repeats(keys) and every key in keys { @is_awaited(key) }
+}
+
+// The key is idle and isn't loaded, and the pause in its learned plan is over.
+spec fn Planner.is_awaited(self, key: K) -> Bool {
+  known = @histories.get(key) else return false
+  not @pool.is_in_use(key) and not @pool.is_loaded(key) and known.stage_at(@now) is :awaited(_)
+}
+
+// A use adds a gap if it ends an idle period.
+spec fn Planner.gap_count_after_use(self, key: K) -> Int {
+  ends_gap = @histories.has(key) and not @pool.is_in_use(key)
+  min(@gap_count(key) + (if ends_gap { 1 } else { 0 }), @settings.max_gaps)
 }
 
 // A helper moved the caller on by just the actions that it added to the list.
