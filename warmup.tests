@@ -1,3 +1,6 @@
+import sim
+import tasks
+
 type Actions = List<Action<Text>>
 
 fn at(time: Duration) -> MonotonicTime { MonotonicTime.distant_past() + time }
@@ -17,6 +20,41 @@ fn touch(
 // Gives a key ten gaps of an hour, with the last use at 10h.
 fn train_hourly(edit planner: Planner<Text>, key: Text) {
   for hour in 0..=10 { _ = touch(edit planner, key, 1h * hour) }
+}
+
+test "the default settings are those in README.md" {
+  expect Settings {} == Settings {
+    min_gaps: 10,
+    max_gaps: 100,
+    default_keep_alive: 10m,
+    irregular_keep_alive: 20m,
+    outlier_percent: 5,
+    margin_percent: 10,
+    min_margin: 10s,
+    forget_after: 24h * 35,
+  }
+}
+
+// The values come from variables, since the compiler would refuse them as constants.
+fn use_once(size: Int, startup: Duration, min_gaps: Int, margin_percent: Int) {
+  settings = Settings { min_gaps: Capacity(min_gaps), margin_percent }
+  var planner = Planner<Text>.new(100, settings)
+  _ = planner.begin_use("a", size, startup, at(0s))
+}
+
+test "a negative size or time span, or a setting that's out of range, panics" {
+  use_once(0, 0s, 100, 100)
+  sim.allow_panics(1)
+  (size, startup, min_gaps, margin_percent) = each(
+    (-1, 0s, 100, 100),
+    (0, -1us, 100, 100),
+    (0, 0s, 0, 100),
+    (0, 0s, 101, 100),
+    (0, 0s, 100, 101),
+  )
+  expect tasks.isolated(
+    () => use_once(size, startup, min_gaps, margin_percent)
+  ) fails tasks.StopReport { .. }
 }
 
 test "a new key is loaded, and kept for the default time" {
@@ -64,6 +102,16 @@ test "another planner's use is refused, even if its key and number match" {
   expect first.end_use(other, at(1s)) fails AlreadyEnded {}
   expect first.advance(at(1h)) == [] and first.is_in_use("db")
   expect first.end_use(own, at(1h)) == [] and second.end_use(other, at(1h)) == []
+}
+
+test "none of many planners accepts another's use" {
+  var planners = List.filled(100, Planner<Text>.new(100)), uses = List<Use<Text>>()
+  for edit planner in planners { uses.push(planner.begin_use("db", 10, 2s, at(0s)).0) }
+  for owner, use in uses {
+    for other in 0..owner {
+      expect planners[other].end_use(use, at(1s)) fails AlreadyEnded {}
+    }
+  }
 }
 
 test "a use is warm if its unload was overdue, since nobody has unloaded it" {
@@ -197,6 +245,18 @@ test "of two preloads that are due together, the one that saves more gets the ro
 
   _ = planner.advance(at(10h + 1m))
   expect planner.advance(at(10h + 55m)) == [:preload("slow")]
+}
+
+test "of two preloads that save the same, the one used more recently gets the room" {
+  var planner = Planner<Text>.new(20)
+  for hour in 0..=10 {
+    (first, _) = planner.begin_use("first", 10, 2s, at(1h * hour))
+    _ = touch(edit planner, "second", 1h * hour)
+    _ = planner.end_use(first, at(1h * hour))
+  }
+
+  _ = planner.begin_use("busy", 10, 2s, at(10h + 1m))
+  expect planner.advance(at(10h + 55m)) == [:preload("second")]
 }
 
 test "a preload that's unloaded to make room isn't loaded again" {

@@ -42,6 +42,20 @@ fn Item.is_unwanted(self, now: MonotonicTime) -> Bool {
     or (@plan.pause is some(pause) and pause.unload_after <= idle < pause.preload_after)
 }
 
+// Each time in an idle period at which something may have to be done.
+fn Item.wakes(self, forget_after: Duration) -> List<MonotonicTime> {
+  var times: List<Duration> = [@plan.expire_after, max(@plan.expire_after, forget_after)]
+  if @plan.pause is some(pause) { times += [pause.unload_after, pause.preload_after] }
+  if @next_try is some(time) and time < @plan.expire_after { times.push(time) }
+  times.map(time => @idle_since + time)
+}
+
+// This is only right just after a call at this time.
+fn Model.next_wake(self, now: MonotonicTime) -> MonotonicTime? {
+  idle = @items.values().filter(item => item.open_uses == 0)
+  idle.flat_map(item => item.wakes(@settings.forget_after)).filter(time => time > now).min()
+}
+
 fn Model.space(self) -> Int {
   @items.values().sum(item => if item.is_loaded { item.size } else { 0 })
 }
@@ -179,7 +193,16 @@ fn compare(seed: Int) -> Int {
   var host = Host.new(budget, settings), model = Model { budget, settings }
   var next_use = Map.of(Name.all, key => (key, host.now))
   for _ in 0..1500 {
-    host.now += 1s * rng.below(25)
+    now = host.now + 1s * rng.below(25)
+
+    // Some calls come at just the time that was asked for, and the rest are late.
+    while host.planner.next_wake() is some(wake) and wake <= now and rng.below(2) == 0 {
+      host.now = max(host.now, wake)
+      expect_same(host.advance(), model.advance(host.now))
+      expect host.planner.next_wake() == model.next_wake(host.now)
+    }
+
+    host.now = now
     for key in Name.all {
       if next_use[key] > host.now { continue }
       next_use[key] = host.now + next_gap(key, edit rng)
