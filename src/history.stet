@@ -99,10 +99,7 @@ fn History.bins_ahead(self, now: MonotonicTime) -> [Bin] {
 
   proof histogram.bins_end_in_order(@gaps)
   passed = @gaps.bins.partition_point(bin => @idle_since + bin.end() <= now)
-  prove every at in 0..passed { @idle_since + @gaps.bins[at].end() <= now }
-  prove every at in passed..@gaps.bins.size { now < @idle_since + @gaps.bins[at].end() }
   prove @gaps.bins[..passed].filter(bin => now < @idle_since + bin.end()) == []
-  prove @gaps.bins[passed..].filter(bin => now < @idle_since + bin.end()) == @gaps.bins[passed..]
   @gaps.bins[passed..]
 }
 
@@ -131,7 +128,6 @@ proof fn same_bins_possible(known: History, now: MonotonicTime, later: Monotonic
   claim known.possible_at(later) == known.possible_at(now)
 
   histogram.bins_end_in_order(known.gaps)
-  prove every bin in known.possible_at(now) { later < known.idle_since + bin.end() }
   prove every bin in known.gaps.bins {
     (later < known.idle_since + bin.end()) == (now < known.idle_since + bin.end())
   }

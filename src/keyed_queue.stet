@@ -69,13 +69,7 @@ pub fn KeyedQueue.keys_up_to(self, limit: P) -> List<K> {
 
   claim has_no_repeats(result)
 
-  keys = @first_keys((_, priority) => priority <= limit)
-  spec entries = @order.entries()
-  prove every at in 0..keys.size { entries[at].key.0 <= limit }
-  prove if keys.size < entries.size { entries[keys.size].key.0 > limit }
-  prove every at in keys.size..entries.size { entries[at].key.0 > limit }
-  proof front_is_lowest(self, keys)
-  keys
+  @first_keys((_, priority) => priority <= limit)
 }
 
 pub spec fn KeyedQueue.starts_with(self, keys: [K]) -> Bool {
