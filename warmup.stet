@@ -157,8 +157,11 @@ pub fn Planner.end_use(edit self, use: Use<K>, now: MonotonicTime) -> List<Actio
   @move_to(now)
   @pool.end_use(use)
   if not @pool.is_in_use(use.key) {
-    @histories[use.key].idle_since = @now
-    @timers.set(use.key, @now)
+    edit known = @histories[use.key]
+    known.idle_since = @now
+
+    // There's nothing to do until the first stage ends, unless the plan skips that stage.
+    @timers.set(use.key, if known.stage_at(@now) is :kept(until) { until } else { @now })
     if @pool.is_spare(use.key) { @ranking.add(use.key, @now) }
   }
 
@@ -377,7 +380,7 @@ fn Planner.try_preload(edit self, key: K, saving: Duration, edit actions: List<A
   actions.push(:preload(key))
   @caller = proof_only(@caller.after(:preload(key)))
   @timers.set(key, @histories[key].expiry())
-  if @pool.is_spare(key) { @ranking.add(key, @now) }
+  if size > 0 { @ranking.add(key, @now) }
 }
 
 // Frees space for a preload, if the resources that would go are together expected to save less.
