@@ -35,6 +35,7 @@
 - Gaps are known to within 5%, or a millisecond if that's more.
 - A key is regular if a quiet stretch covers at least 40% of the time up to its longest gap, and at
   least four gaps come after it, outliers aside. The number of outliers is rounded to the nearest.
+- Of two quiet stretches, the longer one is used, or the earlier if they're the same length.
 - A learned plan has no pause if the pause would be no longer than the startup time.
 - A key with the default policy has an even chance of being used. For any other, the chance is the
   recorded gaps that would end before its unload, out of one more than those that could still end.

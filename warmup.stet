@@ -28,7 +28,7 @@ pub type Use<K: Key + Copy + Owned> = pool.Use<K>
 // A load is for a use that's waiting, and a preload is for one that's expected.
 pub type Action<K> = load(K) | preload(K) | unload(K)
 
-// Why a resource is unloaded.
+// Why a resource is unloaded. Only `forget` unloads on request.
 type Cause = plan | space | request
 
 // The use isn't open in this planner. It has already been ended, or another planner began it.
