@@ -228,6 +228,33 @@ test "a preload displaces others only if it saves more than all of them" {
     == if startup == 1.8s { [:unload("b"), :unload("c"), :preload("a")] } else { [] }
 }
 
+// Gives "model" ten gaps of ten minutes and a startup time of three, and unloads it. Its next use
+// is due at 110m, and its preload at about 105.6m.
+fn train_slow_starter(edit planner: Planner<Text>) {
+  for count in 0..=10 { _ = touch(edit planner, "model", 10m * count, 10, 3m) }
+  _ = planner.advance(at(101m))
+}
+
+test "a preload that's too late to save much doesn't displace what saves more" {
+  var planner = Planner<Text>.new(10)
+  train_slow_starter(edit planner)
+
+  // This saves 90s. The preload finds no room until it has ended.
+  (use, _) = planner.begin_use("other", 10, 3m, at(102m))
+  (ended_at, is_early) = each((106m, true), (109m + 30s, false))
+  expect planner.end_use(use, at(ended_at))
+    == if is_early { [:unload("other"), :preload("model")] } else { [] }
+}
+
+test "a load that won't be ready in time ranks by the part that will be done" {
+  var planner = Planner<Text>.new(20)
+  train_slow_starter(edit planner)
+  _ = touch(edit planner, "other", 102m, 10, 3m)  // This saves 90s.
+  (preloaded_at, lowest) = each((106m, "other"), (109m + 30s, "model"))
+  expect planner.advance(at(preloaded_at)) == [:preload("model")]
+  expect touch(edit planner, "new", 109m + 40s) == [:unload(lowest), :load("new")]
+}
+
 test "nothing is unloaded for a preload that still wouldn't fit" {
   var planner = Planner<Text>.new(10)
   train_hourly(edit planner, "a")
