@@ -361,6 +361,9 @@ fn Planner.preload_all(edit self, keys: [K], edit actions: List<Action<K>>) {
 fn Planner.try_preload(edit self, key: K, saving: Duration, edit actions: List<Action<K>>) {
   proved require @is_awaited(key) and @gap_count(key) >= @settings.min_gaps
   proved require @histories.get(key) is some(known) and saving == known.saving_at(@now)
+
+  // However the saving is estimated, a load can't save more time than it has before its use.
+  proved require saving <= @histories[key].time_left(@now)
   claim @gives_up_less_than(saving, old actions, actions)
   claim every other: K {
     if other != key and @is_loaded(other) { (old self).is_loaded(other) }

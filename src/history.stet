@@ -116,6 +116,12 @@ pub spec fn History.saving_at(self, now: MonotonicTime) -> Duration {
   (@startup.micros() * in_time / (possible.sum(bin => Int(bin.count)) + 1)) * 1us
 }
 
+// How long it is until this idle period has outlasted every gap on record.
+pub spec fn History.time_left(self, now: MonotonicTime) -> Duration {
+  longest = @gaps.bins.last() else return 0s
+  max(@idle_since + longest.end() - now, 0s)
+}
+
 spec fn History.possible_at(self, now: MonotonicTime) -> [Bin] {
   opaque
   @gaps.bins.filter(bin => now < @idle_since + bin.end())

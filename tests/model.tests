@@ -15,6 +15,7 @@ data Item {
   open_uses: Int = 0,
   idle_since: MonotonicTime,
   is_loaded: Bool = false,
+  ready_at: MonotonicTime,
   // The idle time from which a preload may be tried, or none once there's no call for one.
   next_try: Duration? = none,
 }
@@ -27,13 +28,22 @@ data Model {
   displaced_count: Int = 0,
 }
 
+// How much less a use after this gap waits than a cold one would. If the resource isn't loaded, its
+// load begins now.
+fn Item.wait_avoided(self, gap: Duration, now: MonotonicTime) -> Duration {
+  ready_at = if @is_loaded { @ready_at } else { now + @startup }
+  wait = max(ready_at - (@idle_since + gap), 0s)
+  max(@startup - wait, 0s)
+}
+
 fn Item.saving(self, now: MonotonicTime) -> Duration {
   if @plan.policy == :default { return @startup / 2 }
   idle = now - @idle_since
   var until = @plan.expire_after
   if @plan.pause is some(pause) and idle < pause.unload_after { until = pause.unload_after }
   possible = @gaps.filter(gap => gap.end > idle)
-  @startup * possible.count(gap => gap.start < until) / (possible.size + 1)
+  in_time = possible.filter(gap => gap.start < until)
+  in_time.sum(gap => @wait_avoided(gap.end, now).micros()) / (possible.size + 1) * 1us
 }
 
 fn Item.is_unwanted(self, now: MonotonicTime) -> Bool {
@@ -95,7 +105,7 @@ fn Model.begin(
   }
 
   plan = plain_plan(@items.get(key)?.gaps else [], startup, @settings)
-  item = @items.get(key) else Item { plan, idle_since: now }
+  item = @items.get(key) else Item { plan, idle_since: now, ready_at: now }
   load: List<Action<Name>> = if item.is_loaded { [] } else { [:load(key)] }
   @use_count += 1
   @items[key] = Item {
@@ -106,6 +116,7 @@ fn Model.begin(
     latest_use: @use_count,
     open_uses: item.open_uses + 1,
     is_loaded: true,
+    ready_at: if item.is_loaded { item.ready_at } else { now + startup },
   }
 
   load + @advance(now)
@@ -151,6 +162,7 @@ fn Model.try_preload(edit self, key: Name, now: MonotonicTime) -> List<Action<Na
       and (victims.is_empty() or lost < item.saving(now).micros()) {
     @displaced_count += victims.size
     @items[key].is_loaded = true
+    @items[key].ready_at = now + item.startup
     return @unload(victims) + [:preload(key)]
   }
 
@@ -176,7 +188,7 @@ fn next_gap(key: Name, edit rng: random.Rng) -> Duration {
 }
 
 // Runs both through five hours of traffic, and returns how many keys were displaced by preloads.
-fn compare(seed: Int) -> Int {
+fn compare(seed: Int, longest_startup: Duration) -> Int {
   var rng = random.new(u64(seed))
   budget = Size(4 + rng.below(12))
   settings = Settings {
@@ -206,7 +218,7 @@ fn compare(seed: Int) -> Int {
     for key in Name.all {
       if next_use[key] > host.now { continue }
       next_use[key] = host.now + next_gap(key, edit rng)
-      (size, startup) = (Size(rng.below(8)), 1s * rng.below(15))
+      (size, startup) = (Size(rng.below(8)), 1s * rng.below(longest_startup / 1s))
       actions = host.begin(key, size, startup)
       expect_same(actions, model.begin(key, size, startup, host.now))
       expect host.planner.plan(key) == model.items[key].plan
@@ -237,8 +249,11 @@ fn compare(seed: Int) -> Int {
 
 test "the planner acts as the plain version does" {
   set_time_limit(120s)
+
+  // Loads that take much of a gap are often still under way when keys are ranked.
+  longest_startup = each(15s, 2m)
   var displaced_count = 0
-  for seed in 0..30 { displaced_count += compare(seed) }
+  for seed in 0..30 { displaced_count += compare(seed, longest_startup) }
 
   // The runs would show little if preloads never had to compete.
   expect displaced_count > 100
