@@ -39,6 +39,8 @@
 - A learned plan has no pause if the pause would be no longer than the startup time.
 - A key with the default policy has an even chance of being used. For any other, the chance is the
   recorded gaps that would end before its unload, out of one more than those that could still end.
+- If a load wouldn't be ready at the end of a recorded gap, the wait that's left is taken off what
+  that gap saves. A preload is judged as a load that begins now. The default policy ignores this.
 - Of two keys that save the same, the one whose latest use began earlier ranks lower.
 - A resource of size 0 is never unloaded to make room.
 - Nothing is unloaded for a preload that still wouldn't fit.

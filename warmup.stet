@@ -65,6 +65,9 @@ pub type Planner<K: Key + Copy + Owned> {
   claim every key, known in @histories {
     @caller.reports.get(key) == Report { size: known.size, startup: known.startup }
   }
+  claim every key: K {
+    if @pool.resource(key) is some(resource) { @histories.get(key)?.ready_at == resource.ready_at }
+  }
   // Every unload comes from one of these two, and neither ever holds a key that's in use.
   claim every key: K {
     if @pool.is_in_use(key) { not @timers.has(key) and not @ranking.has(key) }
@@ -265,6 +268,7 @@ fn Planner.record_use(edit self, key: K, size: Size, startup: Span) -> Use<K> {
   known.latest_use = @pool.use_count
   known.size = size
   known.startup = startup
+  if not @pool.is_loaded(key) { known.ready_at = @now + startup }
   known.plan = planning.plan_for(known.gaps, startup, @settings)
   @caller = proof_only(@caller.begin_use(key, size, startup))
   @pool.begin_use(key, size, startup, @now)
@@ -307,7 +311,10 @@ fn Planner.run_timer(edit self, key: K, edit actions: List<Action<K>>) -> Bool {
   claim stays_in_step(old @caller, old actions, @caller, actions)
 
   match @histories[key].stage_at(@now) {
-    :awaited(_) if not @pool.is_loaded(key) => return true
+    :awaited(_) if not @pool.is_loaded(key) => {
+      @histories[key].ready_at = @now + @histories[key].startup
+      return true
+    }
     // The timer stays if the resource is unloaded to make room, so it isn't loaded again.
     :kept(until) | :awaited(until) => @timers.set(key, until)
     :paused(until) => {
@@ -354,6 +361,7 @@ fn Planner.preload_all(edit self, keys: [K], edit actions: List<Action<K>>) {
   for at, ((saving, _), key) in reverse ranked {
     invariant every candidate in ranked[..at] { not @is_loaded(candidate.1) }
 
+    proof history.saves_within_time_left(@histories[key], @now)
     @try_preload(key, saving, edit actions)
   }
 }
@@ -362,8 +370,10 @@ fn Planner.try_preload(edit self, key: K, saving: Duration, edit actions: List<A
   proved require @is_awaited(key) and @gap_count(key) >= @settings.min_gaps
   proved require @histories.get(key) is some(known) and saving == known.saving_at(@now)
 
-  // However the saving is estimated, a load can't save more time than it has before its use.
+  // However the saving is estimated, a load can't save more time than it has before its use. The
+  // exception is one that would outlast the clock, since that counts as ready when the clock ends.
   proved require saving <= @histories[key].time_left(@now)
+    or @now + @histories[key].startup == MonotonicTime.distant_future()
   claim @gives_up_less_than(saving, old actions, actions)
   claim every other: K {
     if other != key and @is_loaded(other) { (old self).is_loaded(other) }
@@ -379,7 +389,7 @@ fn Planner.try_preload(edit self, key: K, saving: Duration, edit actions: List<A
     return
   }
 
-  @pool.preload(key, size, @now + @histories[key].startup)
+  @pool.preload(key, size, @histories[key].ready_at)
   actions.push(:preload(key))
   @caller = proof_only(@caller.after(:preload(key)))
   @timers.set(key, @histories[key].expiry())
@@ -501,10 +511,14 @@ spec fn Planner.are_awaited(self, keys: [K]) -> Bool {
   has_no_repeats(keys) and every key in keys { @is_awaited(key) }
 }
 
-// The key is idle and isn't loaded, and the pause in its learned plan is over.
+// The key is idle and isn't loaded, the pause in its learned plan is over, and it's ranked as a
+// load that begins now.
 spec fn Planner.is_awaited(self, key: K) -> Bool {
   known = @histories.get(key) else return false
-  not @pool.is_in_use(key) and not @pool.is_loaded(key) and known.stage_at(@now) is :awaited(_)
+  not @pool.is_in_use(key)
+    and not @pool.is_loaded(key)
+    and known.stage_at(@now) is :awaited(_)
+    and known.ready_at == @now + known.startup
 }
 
 // A use adds a gap if it ends an idle period.

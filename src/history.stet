@@ -15,6 +15,8 @@ pub data History {
   startup: Span,
   // When its last use ended. This means nothing while the key is in use.
   idle_since: MonotonicTime,
+  // When its load finishes, or would if the preload that's due began now.
+  ready_at: MonotonicTime,
 }
 
 // The parts of an idle period, in order. Each holds the time at which it ends. A plan with no pause
@@ -30,6 +32,7 @@ pub fn History.new(settings: Settings, now: MonotonicTime) -> History {
     size: 0,
     startup: 0s,
     idle_since: now,
+    ready_at: now,
   }
 }
 
@@ -57,8 +60,8 @@ pub fn History.next_try(self, now: MonotonicTime) -> MonotonicTime {
   min(now + interval, @expiry())
 }
 
-// The startup time that having the resource loaded is expected to save. That's its startup time,
-// multiplied by the chance that its next use comes before the plan unloads it anyway.
+// The startup time that having the resource loaded is expected to save. It only saves any if its
+// next use comes before the plan unloads it anyway.
 pub fn History.expected_saving(self, now: MonotonicTime) -> Duration {
   claim result == @saving_at(now)
 
@@ -68,9 +71,15 @@ pub fn History.expected_saving(self, now: MonotonicTime) -> Duration {
   // One is added for a gap that's longer than any so far, so a short record is trusted less.
   possible = @bins_ahead(now)
   gap_count = possible.sum(bin => Int(bin.count)) + 1
-  in_time = possible.sum(bin => if @idle_since + bin.start() < until { Int(bin.count) } else { 0 })
-  micros = @startup.micros().mul_div(in_time, gap_count, :down) else panic("a chance is under 1")
-  micros * 1us
+  total = possible.sum(bin => i128(bin.count) * @saved_in(bin, until).micros())
+  Int(total / gap_count) * 1us
+}
+
+// What a use in this bin is spared, which is as much of the load as is done by the bin's end.
+fn History.saved_in(self, bin: Bin, unload_at: MonotonicTime) -> Duration {
+  if @idle_since + bin.start() >= unload_at { return 0s }
+  wait = max(@ready_at - (@idle_since + bin.end()), 0s)
+  max(@startup - wait, 0s)
 }
 
 // When the expected saving may next change, which is at the end of the stage or of a bin.
@@ -111,9 +120,22 @@ pub spec fn History.saving_at(self, now: MonotonicTime) -> Duration {
 
   (:kept(until) | :awaited(until)) = @stage_at(now) else return 0s
   if @plan.policy == :default { return @startup / 2 }
-  possible = @possible_at(now)
-  in_time = possible.sum(bin => if @idle_since + bin.start() < until { Int(bin.count) } else { 0 })
-  (@startup.micros() * in_time / (possible.sum(bin => Int(bin.count)) + 1)) * 1us
+  @mean_saved(@possible_at(now), until) * 1us
+}
+
+spec fn History.mean_saved(self, bins: [Bin], unload_at: MonotonicTime) -> Int {
+  claim 0 <= result <= @startup.micros() by {
+    total_is_bounded(self, bins, unload_at, @startup.micros())
+  }
+
+  bins.sum(bin => Int(bin.count) * @micros_saved(bin, unload_at))
+    / (bins.sum(bin => Int(bin.count)) + 1)
+}
+
+spec fn History.micros_saved(self, bin: Bin, unload_at: MonotonicTime) -> Int {
+  late = (@ready_at - (@idle_since + bin.end())).micros()
+  if @idle_since + bin.start() >= unload_at or late >= @startup.micros() { return 0 }
+  if late <= 0 { @startup.micros() } else { @startup.micros() - late }
 }
 
 // How long it is until this idle period has outlasted every gap on record.
@@ -125,6 +147,30 @@ pub spec fn History.time_left(self, now: MonotonicTime) -> Duration {
 spec fn History.possible_at(self, now: MonotonicTime) -> [Bin] {
   opaque
   @gaps.bins.filter(bin => now < @idle_since + bin.end())
+}
+
+proof fn total_is_bounded(known: History, bins: [Bin], unload_at: MonotonicTime, most: Int) {
+  require every bin in bins { known.micros_saved(bin, unload_at) <= most }
+  claim 0
+    <= bins.sum(bin => Int(bin.count) * known.micros_saved(bin, unload_at))
+    <= bins.sum(bin => Int(bin.count)) * most
+  decreases bins.size
+
+  if bins.size > 0 {
+    total_is_bounded(known, bins[..bins.size - 1], unload_at, most)
+  }
+}
+
+pub proof fn saves_within_time_left(known: History, now: MonotonicTime) {
+  require known.plan.policy != :default and known.ready_at == now + known.startup
+  claim known.saving_at(now) <= known.time_left(now)
+    or known.ready_at == MonotonicTime.distant_future()
+
+  histogram.bins_end_in_order(known.gaps)
+  if known.stage_at(now) is :kept(until) | :awaited(until)
+      and known.ready_at < MonotonicTime.distant_future() {
+    total_is_bounded(known, known.possible_at(now), until, known.time_left(now).micros())
+  }
 }
 
 // No gap is ruled out until the first of the possible bins has ended.
