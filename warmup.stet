@@ -83,6 +83,8 @@ pub type Planner<K: Key + Copy + Owned> {
   claim every method except [begin_use, record_use] {
     @caller.waiting_for == (old @caller).waiting_for
   }
+  // Only a use records a gap, so nothing else can take a key off the default policy.
+  claim every method except [begin_use, record_use] { @has_no_new_gaps(old self) }
   // A lost resource may be one that's in use. report_lost claims that it leaves all the others
   // alone.
   claim every method except [report_lost] { @pool.keeps_those_in_use(old @pool) }
@@ -124,6 +126,9 @@ pub fn Planner.begin_use(
   claim result.0.start == (old @caller).at(now).start_of(key)
   claim pool.is_counted_once((old self).counts(), @counts(), result.0.start)
   claim @gap_count(key) == (old self).gap_count_after_use(key)
+  claim every other: K {
+    other == key or @gap_count(other) <= (old self).gap_count(other)
+  }
 
   @move_to(now)
   use = @record_use(key, size, startup)
@@ -251,6 +256,10 @@ fn Planner.record_use(edit self, key: K, size: Size, startup: Span) -> Use<K> {
   claim result.start == (old @caller).start_of(key)
   claim pool.is_counted_once((old self).counts(), @counts(), result.start)
   claim @gap_count(key) == (old self).gap_count_after_use(key)
+  claim every other: K {
+    other == key or @gap_count(other) == (old self).gap_count(other)
+  }
+
   claim every use: Use<K> {
     @pool.is_open(use) == ((old @pool).is_open(use) or use.is_same_as(result))
   }
@@ -525,6 +534,10 @@ spec fn Planner.is_awaited(self, key: K) -> Bool {
 spec fn Planner.gap_count_after_use(self, key: K) -> Int {
   ends_gap = @histories.has(key) and not @pool.is_in_use(key)
   min(@gap_count(key) + (if ends_gap { 1 } else { 0 }), @settings.max_gaps)
+}
+
+spec fn Planner.has_no_new_gaps(self, earlier: Planner<K>) -> Bool {
+  every key: K { @gap_count(key) <= earlier.gap_count(key) }
 }
 
 // A helper moved the caller on by just the actions that it added to the list.
