@@ -85,6 +85,8 @@ pub type Planner<K: Key + Copy + Owned> {
   }
   // Only a use records a gap, so nothing else can take a key off the default policy.
   claim every method except [begin_use, record_use] { @has_no_new_gaps(old self) }
+  // An unload on request needs no other cause, so no other call may pass for one.
+  claim every method except [forget] { Planner.unload(cause: :request) never called }
   // A lost resource may be one that's in use. report_lost claims that it leaves all the others
   // alone.
   claim every method except [report_lost] { @pool.keeps_those_in_use(old @pool) }
