@@ -84,10 +84,23 @@ test "it takes a quiet stretch of 40% to make a pattern" {
   expect plan_of(List.filled(5, shortest) + [30m, 40m, 50m, 1h, 1h]).policy == policy
 }
 
+// Ties are rare, as the bins grow. These are from 1ms to 6.034ms, and from 6.335ms to 11.369ms.
+test "of two quiet stretches of the same length, the earlier is used" {
+  gaps = List.filled(5, 0s) + [6034us] + List.filled(4, 11369us)
+  plan = plan_of(gaps, 0s, Settings { outlier_percent: 0, margin_percent: 0, min_margin: 0s })
+  expect plan.pause == Pause { unload_after: 1ms, preload_after: 6034us }
+}
+
 test "a key that's used in bursts stays loaded through a burst, and pauses between them" {
   plan = plan_of(List.filled_by(40, at => if at % 4 == 3 { 1h } else { 2m }))
   expect plan.is_warm_after(2m) and plan.is_warm_after(1h)
   expect not plan.is_warm_after(3m) and not plan.is_warm_after(45m)
+}
+
+test "the gaps between long bursts are only learned if they aren't taken for outliers" {
+  gaps = List.filled_by(100, at => if at % 20 == 19 { 3h } else { 1m })
+  (outlier_percent, is_learned) = each((5, false), (0, true))
+  expect plan_of(gaps, settings: Settings { outlier_percent }).is_warm_after(3h) == is_learned
 }
 
 test "one early gap and one outage don't spoil a pattern" {
