@@ -1,13 +1,32 @@
 # Notes
 
 ## Open questions
-- **Should the ranking allow for size?** SPEC.md ranks keys by expected startup time saved, so that's
-  what is done, and it isn't divided by size. One large resource can therefore outrank several small
-  ones that together save more. A preload does have to beat the total of all that it displaces.
+- **Should the ranking allow for size?** SPEC.md ranks keys by expected startup time saved, so
+  that's what is done, and it isn't divided by size. One large resource can therefore outrank
+  several small ones that together save more. A preload does have to beat the total of all that it
+  displaces. With a full budget of 100, a use of size 10 unloads ten of size 1 that save 25s in all,
+  and keeps one of size 90 that saves 3s.
+- **Should a resource be spared if a later unload makes room enough?** By rule 6 it isn't. With a
+  full budget of 100, a use of size 50 unloads ten of size 4 and then one of size 60, though the ten
+  could have stayed. Sparing them would save more, but rule 6 would need an exception.
+- **Should a displaced preload be loaded again?** It isn't. But a daily key is preloaded about three
+  hours early, and one brief use that needs its room then makes it cold, even if the room is free
+  again for hours. It could be tried again like a preload that finds no room.
+- **Should rare long gaps be learned?** The longest 5% are outliers, however regular. So a key
+  that's used 17 or more times a burst is cold at each burst's start. And one that's used every
+  second, with a 30s lull after each 25 uses, expires after 11s even if it takes a minute to start:
+  40 of 1,000 uses are cold, where the default policy has one. A learned plan could instead last at
+  least as long as the default keep-alive, which would hold more space.
 - **May a use go over the budget?** SPEC.md only limits preloading, and a use is reported and not
-  requested. So a use is never refused, and resources in use can exceed the budget.
-- **When is a load finished?** SPEC.md has the user report a startup time, and not the end of a load.
-  So a resource counts as still loading until its startup time has passed.
+  requested. So a use is never refused, and resources in use can exceed the budget by any amount.
+- **When is a load finished?** SPEC.md has the user report a startup time, and not the end of a
+  load. So a resource counts as still loading until its startup time has passed, and one that's
+  slower than was reported counts as warm too soon.
+- **Should `report_lost` say which load was lost?** It only takes a key. If two uses each report the
+  same dropped connection, and a third has loaded it again in between, the planner drops the new one
+  from its records. Its space isn't counted, and the next use is told to load it again. For now the
+  caller has to report each loss once. A number for each load would prevent it, but changes
+  `Action`.
 - **May the package use `Random`?** Two planners that get the same calls are otherwise identical, so
   neither could tell its own `Use` from the other's, and rule 1 could be broken. So each `Use` has a
   random token, and a program has to grant `may use Random`. The other way would be to have callers

@@ -191,7 +191,8 @@ pub fn Planner.advance(edit self, now: MonotonicTime) -> List<Action<K>> {
 }
 
 // Reports that a load failed, or that a resource went away by itself, as a connection may. Its
-// space is freed and its next use is cold. Uses that are open still have to be ended.
+// space is freed and its next use is cold. Uses that are open still have to be ended. Report each
+// loss once, since a second report would be taken to mean the resource that has replaced it.
 pub fn Planner.report_lost(edit self, key: K) {
   claim not @is_loaded(key) and identical(@caller, (old @caller).lose(key))
   claim @pool.differs_only_at(key, old @pool)
