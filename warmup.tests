@@ -305,6 +305,21 @@ test "after a failed load, the next use is cold and loads again" {
   expect planner.counts() == Counts { cold: 2 }
 }
 
+test "a late report of a loss leaves the replacement loaded" {
+  var planner = Planner<Text>.new(100)
+  (first, _) = planner.begin_use("a", 60, 1s, at(0s))
+  (second, _) = planner.begin_use("a", 60, 1s, at(0s))
+  planner.report_lost(first.key)
+  expect planner.space_used() == 0
+
+  (third, _) = planner.begin_use("a", 60, 1s, at(11s))
+  expect third.start == :cold and planner.end_use(third, at(11s)) == []
+  planner.report_lost(second.key)
+  expect planner.space_used() == 60
+  (fourth, actions) = planner.begin_use("a", 60, 1s, at(20s))
+  expect fourth.start == :warm and actions == []
+}
+
 test "losing one resource leaves the others as they were" {
   var planner = Planner<Text>.new(100)
   _ = planner.begin_use("busy", 1, 2s, at(0s))
