@@ -4,13 +4,16 @@ import warmup { Action, Counts, Planner, Settings, Span, Use }
 
 pub type Name = ann | bob | cat | dan
 
-data Held { size: Size, ready_at: MonotonicTime }
+// `position` is where its load is in the host's list.
+data Held { position: Int, size: Size, ready_at: MonotonicTime }
 
 pub data Host {
   planner: Planner<Name>,
   settings: Settings,
   now: MonotonicTime = MonotonicTime.distant_past(),
   uses: List<Use<Name>> = [],
+  // Every load and preload that it has ever carried out.
+  loads: List<Name> = [],
   held: Map<Name, Held> = Map(),
   reported: Map<Name, (Size, Span)> = Map(),
   counts: Counts = Counts {},
@@ -56,9 +59,12 @@ pub fn Host.advance(edit self) -> List<Action<Name>> {
   actions
 }
 
-pub fn Host.lose(edit self, key: Name) {
+// Reports that one of its loads is gone. That may be old news, and then it holds what it did
+// before.
+pub fn Host.lose(edit self, position: Int) {
+  key = @loads[position]
   @planner.report_lost(key)
-  @held.swap_remove(key)
+  if @held.get(key)?.position == position { @held.swap_remove(key) }
   @carry_out([])
 }
 
@@ -107,7 +113,8 @@ fn Host.carry_out(edit self, actions: [Action<Name>]) {
 fn Host.hold(edit self, key: Name) {
   expect not @held.has(key)
   (size, startup) = @reported[key]
-  @held[key] = Held { size, ready_at: @now + startup }
+  @held[key] = Held { position: @loads.size, size, ready_at: @now + startup }
+  @loads.push(key)
 }
 
 type Step =
@@ -116,7 +123,7 @@ type Step =
   | repeat(Name, Size, Span)
   | wait(Span)
   | wake
-  | lose(Name)
+  | lose(u8)
   | forget(Name)
 
 test "no calls or settings harm a caller" (budget: Size, settings: Settings, steps: List<Step>) {
@@ -135,7 +142,7 @@ test "no calls or settings harm a caller" (budget: Size, settings: Settings, ste
         host.now = max(host.now, host.planner.next_wake() else host.now)
         _ = host.advance()
       }
-      :lose(key) => host.lose(key)
+      :lose(pick) => if not host.loads.is_empty() { host.lose(Int(pick) % host.loads.size) }
       :forget(key) => _ = host.forget(key)
     }
   }

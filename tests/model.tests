@@ -232,10 +232,15 @@ fn compare(seed: Int, longest_startup: Duration) -> Int {
     }
 
     if rng.below(4) > 0 { expect_same(host.advance(), model.advance(host.now)) }
-    if rng.below(100) == 0 {
-      key = Name.all[rng.below(Name.all.size)]
-      host.lose(key)
-      if edit model.items.get(key) is some(item) { item.is_loaded = false }
+
+    // Of the latest loads, some are still held, and some have been replaced.
+    if rng.below(50) == 0 {
+      position = host.loads.size - 1 - rng.below(min(host.loads.size, 8))
+      key = host.loads[position]
+      host.lose(position)
+      if edit model.items.get(key) is some(item) and not host.held.has(key) {
+        item.is_loaded = false
+      }
     }
 
     if rng.below(500) == 0 {
