@@ -22,11 +22,6 @@
 - **When is a load finished?** SPEC.md has the user report a startup time, and not the end of a
   load. So a resource counts as still loading until its startup time has passed, and one that's
   slower than was reported counts as warm too soon.
-- **Should `report_lost` say which load was lost?** It only takes a key. If two uses each report the
-  same dropped connection, and a third has loaded it again in between, the planner drops the new one
-  from its records. Its space isn't counted, and the next use is told to load it again. For now the
-  caller has to report each loss once. A number for each load would prevent it, but changes
-  `Action`.
 - **May the package use `Random`?** Two planners that get the same calls are otherwise identical, so
   neither could tell its own `Use` from the other's, and rule 1 could be broken. So each `Use` has a
   random token, and a program has to grant `may use Random`. The other way would be to have callers
@@ -37,8 +32,8 @@
 2. Preloading never takes me over my space budget.
 3. A key with too few recorded gaps gets the default policy.
 4. Each of my uses is counted exactly once, as warm, still loading or cold.
-5. If I do what I'm told, I hold just what the planner thinks I hold. I'm never told to load what I
-   have, or to unload what I don't.
+5. If I do what I'm told, I hold just what the planner thinks I hold, however late or often I report
+   a load that was lost. I'm never told to load what I have, or to unload what I don't.
 6. When space is short, what's expected to save me the least startup time goes first.
 
 ## Other rules
@@ -47,6 +42,8 @@
   call skips a pause or a preload that it has missed.
 - A copy of a planner accepts the uses that were open when it was copied, and no later ones of the
   original's.
+- Loads and preloads are numbered from 0, across all keys. A report of another planner's load
+  changes nothing. A planner and its copy give the same identities until one of them begins a use.
 - A key's first use records no gap, and nor does a use that overlaps another.
 - A key's size and startup time are those of its latest use. A load that's under way keeps the ready
   time that it began with.

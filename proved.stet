@@ -8,7 +8,7 @@ fn make_every_call<K: Key + Copy + Owned>(key: K, size: Size, startup: Span, now
   _ = planner.end_use(use, now)
   _ = planner.advance(now)
   _ = planner.plan(key)
-  planner.report_lost(key)
+  planner.report_lost(use.load)
   _ = planner.forget(key)
 }
 

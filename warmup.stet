@@ -24,9 +24,12 @@ pub type Policy = planning.Policy
 pub type Start = pool.Start
 pub type Counts = pool.Counts
 pub type Use<K: Key + Copy + Owned> = pool.Use<K>
+pub type Load<K: Key + Copy + Owned> = pool.Load<K>
+pub type LoadId = pool.LoadId
 
-// A load is for a use that's waiting, and a preload is for one that's expected.
-pub type Action<K> = load(K) | preload(K) | unload(K)
+// A load is for a use that's waiting, and a preload is for one that's expected. An unload names the
+// load or preload that it ends.
+pub type Action<K: Key + Copy + Owned> = load(Load<K>) | preload(Load<K>) | unload(Load<K>)
 
 // Why a resource is unloaded. Only `forget` unloads on request.
 type Cause = plan | space | request
@@ -62,6 +65,9 @@ pub type Planner<K: Key + Copy + Owned> {
   claim not @caller.is_harmed and @caller.budget == @budget and @caller.now == @now
   claim @caller.space() == @pool.space_used
   claim every key: K { @caller.held.get(key) == @pool.resource(key) }
+  claim every number: Int {
+    if @caller.seen.has(number) { number < @pool.next_id.number }
+  }
   claim every key, known in @histories {
     @caller.reports.get(key) == Report { size: known.size, startup: known.startup }
   }
@@ -119,8 +125,12 @@ pub fn Planner.begin_use(
   now: MonotonicTime,
 ) -> (Use<K>, List<Action<K>>) uses Random {
   claim @is_safe(result.1) and @is_loaded(key) and @caller.waiting_for is none
-  claim identical(@caller, (old @caller).at(now).begin_use(key, size, startup).carry_out(result.1))
-  claim result.0.key == key and result.0.number == old @pool.use_count and @pool.is_open(result.0)
+  claim identical(
+    @caller,
+    (old @caller).at(now).begin_use(result.0.load, size, startup).carry_out(result.1),
+  )
+  claim result.0.key == key and result.0.load.key == key
+  claim result.0.number == old @pool.use_count and @pool.is_open(result.0)
   claim every use: Use<K> {
     @pool.is_open(use) == ((old @pool).is_open(use) or use.is_same_as(result.0))
   }
@@ -138,8 +148,8 @@ pub fn Planner.begin_use(
   wanted = @run_timers(edit actions)
   @shed_excess(edit actions)
   if use.start == :cold {
-    actions.push(:load(key))
-    @caller = proof_only(@caller.after(:load(key)))
+    actions.push(:load(use.load))
+    @caller = proof_only(@caller.after(:load(use.load)))
   }
 
   @preload_all(wanted, edit actions)
@@ -191,16 +201,22 @@ pub fn Planner.advance(edit self, now: MonotonicTime) -> List<Action<K>> {
 }
 
 // Reports that a load failed, or that a resource went away by itself, as a connection may. Its
-// space is freed and its next use is cold. Uses that are open still have to be ended. Report each
-// loss once, since a second report would be taken to mean the resource that has replaced it.
-pub fn Planner.report_lost(edit self, key: K) {
-  claim not @is_loaded(key) and identical(@caller, (old @caller).lose(key))
-  claim @pool.differs_only_at(key, old @pool)
+// space is freed and its next use is cold. Uses that are open still have to be ended. Nothing
+// changes unless this load is the one now held, so a report may be late or repeated.
+pub fn Planner.report_lost(edit self, load: Load<K>) {
+  claim if (old @caller).holds(load) {
+    not @is_loaded(load.key) and identical(@caller, (old @caller).lose(load.key))
+  } else {
+    identical(self, old self)
+  }
+
+  claim @pool.differs_only_at(load.key, old @pool)
   claim identical(@histories, old @histories) and identical(@timers, old @timers)
 
-  @ranking.remove(key)
-  _ = @pool.release(key)
-  @caller = proof_only(@caller.lose(key))
+  if @pool.id_of(load.key) != load.id { return }
+  @ranking.remove(load.key)
+  _ = @pool.release(load.key)
+  @caller = proof_only(@caller.lose(load.key))
 }
 
 // Unloads a resource that won't be used again, and drops what was learned about its key.
@@ -254,8 +270,9 @@ fn Planner.move_to(edit self, now: MonotonicTime) {
 
 // A key's first use has no gap before it, and nor does one that overlaps another.
 fn Planner.record_use(edit self, key: K, size: Size, startup: Span) -> Use<K> {
-  claim identical(@caller, (old @caller).begin_use(key, size, startup))
-  claim result.key == key and result.number == old @pool.use_count and @is_loaded(key)
+  claim identical(@caller, (old @caller).begin_use(result.load, size, startup))
+  claim result.key == key and result.load.key == key
+  claim result.number == old @pool.use_count and @is_loaded(key)
   claim result.start == (old @caller).start_of(key)
   claim pool.is_counted_once((old self).counts(), @counts(), result.start)
   claim @gap_count(key) == (old self).gap_count_after_use(key)
@@ -267,7 +284,8 @@ fn Planner.record_use(edit self, key: K, size: Size, startup: Span) -> Use<K> {
     @pool.is_open(use) == ((old @pool).is_open(use) or use.is_same_as(result))
   }
 
-  claim @is_in_use(key) and @caller.waiting_for == (if result.start == :cold { key } else { none })
+  claim @is_in_use(key)
+  claim @caller.waiting_for == (if result.start == :cold { result.load } else { none })
 
   @timers.remove(key)
   @ranking.remove(key)
@@ -282,8 +300,9 @@ fn Planner.record_use(edit self, key: K, size: Size, startup: Span) -> Use<K> {
   known.startup = startup
   if not @pool.is_loaded(key) { known.ready_at = @now + startup }
   known.plan = planning.plan_for(known.gaps, startup, @settings)
-  @caller = proof_only(@caller.begin_use(key, size, startup))
-  @pool.begin_use(key, size, startup, @now)
+  use = @pool.begin_use(key, size, startup, @now)
+  @caller = proof_only(@caller.begin_use(use.load, size, startup))
+  use
 }
 
 // Moves each key whose timer is due into the stage that it has reached, and returns those that are
@@ -401,9 +420,9 @@ fn Planner.try_preload(edit self, key: K, saving: Duration, edit actions: List<A
     return
   }
 
-  @pool.preload(key, size, @histories[key].ready_at)
-  actions.push(:preload(key))
-  @caller = proof_only(@caller.after(:preload(key)))
+  id = @pool.preload(key, size, @histories[key].ready_at)
+  actions.push(:preload(Load { key, id }))
+  @caller = proof_only(@caller.after(:preload(Load { key, id })))
   @timers.set(key, @histories[key].expiry())
   if size > 0 { @ranking.add(key, @now) }
 }
@@ -455,9 +474,9 @@ fn Planner.unload(edit self, key: K, cause: Cause, edit actions: List<Action<K>>
   claim if (old self).is_loaded(key) { unloaded(actions) == unloaded(old actions) + [key] }
 
   @ranking.remove(key)
-  if @pool.release(key) {
-    actions.push(:unload(key))
-    @caller = proof_only(@caller.after(:unload(key)))
+  if @pool.release(key) is some(id) {
+    actions.push(:unload(Load { key, id }))
+    @caller = proof_only(@caller.after(:unload(Load { key, id })))
   }
 }
 
@@ -472,9 +491,9 @@ fn Planner.drop_history(edit self, key: K) {
 spec fn Planner.is_safe(self, actions: [Action<K>]) -> Bool {
   every action in actions {
     match action {
-      :unload(key) => not @pool.is_in_use(key)
+      :unload(load) => not @pool.is_in_use(load.key)
       :preload(_) => @pool.space_used <= @budget
-      :load(key) => @pool.is_in_use(key)
+      :load(load) => @pool.is_in_use(load.key)
     }
   }
 }
@@ -505,7 +524,7 @@ spec fn Planner.gives_up_less_than(
 }
 
 spec fn unloaded<K: Key + Copy + Owned>(actions: [Action<K>]) -> [K] {
-  actions.flat_map(action => if action is :unload(key) { [key] } else { [] })
+  actions.flat_map(action => if action is :unload(load) { [load.key] } else { [] })
 }
 
 spec fn follows_default_rule(plan: Plan, gap_count: Int, settings: Settings) -> Bool {

@@ -1,7 +1,6 @@
 import sim
 import tasks
-
-type Actions = List<Action<Text>>
+import ./tests/moves { Move, moves }
 
 fn at(time: Duration) -> MonotonicTime { MonotonicTime.distant_past() + time }
 
@@ -12,9 +11,9 @@ fn touch(
   time: Duration,
   size: Size = 10,
   startup: Span = 2s,
-) -> Actions {
+) -> List<Move<Text>> {
   (use, actions) = planner.begin_use(key, size, startup, at(time))
-  actions + planner.end_use(use, at(time))
+  moves(actions + planner.end_use(use, at(time)))
 }
 
 // Gives a key ten gaps of an hour, with the last use at 10h.
@@ -63,7 +62,7 @@ test "a new key is loaded, and kept for the default time" {
   expect touch(edit planner, "a", 0s) == [:load("a")]
   expect planner.next_wake() == at(10m)
   expect planner.advance(at(10m - 1us)) == []
-  expect planner.advance(at(10m)) == [:unload("a")]
+  expect moves(planner.advance(at(10m))) == [:unload("a")]
   expect planner.space_used() == 0
 }
 
@@ -131,11 +130,11 @@ test "a time that's out of order counts as the latest one" {
 test "an hourly key is unloaded, preloaded, and then expires if its use doesn't come" {
   var planner = Planner<Text>.new(100)
   train_hourly(edit planner, "a")
-  expect planner.advance(at(10h + 10s)) == [:unload("a")]
+  expect moves(planner.advance(at(10h + 10s))) == [:unload("a")]
   expect planner.advance(at(10h + 50m)) == []
-  expect planner.advance(at(10h + 55m)) == [:preload("a")]
+  expect moves(planner.advance(at(10h + 55m))) == [:preload("a")]
   expect planner.advance(at(11h + 5m)) == []
-  expect planner.advance(at(11h + 10m)) == [:unload("a")]
+  expect moves(planner.advance(at(11h + 10m))) == [:unload("a")]
   expect planner.advance(at(12h)) == []
 }
 
@@ -164,7 +163,7 @@ test "a preload may fill the budget, but not exceed it" {
   train_hourly(edit planner, "a")
   size = each(90, 91)
   _ = planner.begin_use("b", size, 2s, at(10h + 1m))
-  expect planner.advance(at(10h + 55m)) == if size == 90 { [:preload("a")] } else { [] }
+  expect moves(planner.advance(at(10h + 55m))) == if size == 90 { [:preload("a")] } else { [] }
 }
 
 test "a preload that finds no room is tried again" {
@@ -174,7 +173,7 @@ test "a preload that finds no room is tried again" {
   expect planner.advance(at(10h + 54m)) == []
   _ = planner.begin_use("b", 50, 2s, at(10h + 55m))
   wake = planner.next_wake() else panic("nothing is planned")
-  expect wake < at(10h + 57m) and planner.advance(wake) == [:preload("a")]
+  expect wake < at(10h + 57m) and moves(planner.advance(wake)) == [:preload("a")]
 }
 
 test "a cold use unloads what saves the least, and no more than it needs" {
@@ -202,8 +201,8 @@ test "uses may go over the budget, and the excess is unloaded when they end" {
   var planner = Planner<Text>.new(100)
   (first, _) = planner.begin_use("a", 80, 9s, at(0s))
   (_, actions) = planner.begin_use("b", 80, 1s, at(0s))
-  expect actions == [:load("b")] and planner.space_used() == 160
-  expect planner.end_use(first, at(1m)) == [:unload("a")]
+  expect moves(actions) == [:load("b")] and planner.space_used() == 160
+  expect moves(planner.end_use(first, at(1m))) == [:unload("a")]
 }
 
 test "a key's rank falls as its use becomes less likely" {
@@ -224,7 +223,7 @@ test "a preload displaces others only if it saves more than all of them" {
   train_hourly(edit planner, "a")  // It saves ten elevenths of 2s.
   startup = each(1.8s, 1.9s)       // Each of these saves half.
   for key in ["b", "c"] { _ = touch(edit planner, key, 10h + 50m, 5, startup) }
-  expect planner.advance(at(10h + 55m))
+  expect moves(planner.advance(at(10h + 55m)))
     == if startup == 1.8s { [:unload("b"), :unload("c"), :preload("a")] } else { [] }
 }
 
@@ -242,7 +241,7 @@ test "a preload that's too late to save much doesn't displace what saves more" {
   // This saves 90s. The preload finds no room until it has ended.
   (use, _) = planner.begin_use("other", 10, 3m, at(102m))
   (ended_at, is_early) = each((106m, true), (109m + 30s, false))
-  expect planner.end_use(use, at(ended_at))
+  expect moves(planner.end_use(use, at(ended_at)))
     == if is_early { [:unload("other"), :preload("model")] } else { [] }
 }
 
@@ -251,7 +250,7 @@ test "a load that won't be ready in time ranks by the part that will be done" {
   train_slow_starter(edit planner)
   _ = touch(edit planner, "other", 102m, 10, 3m)  // This saves 90s.
   (preloaded_at, lowest) = each((106m, "other"), (109m + 30s, "model"))
-  expect planner.advance(at(preloaded_at)) == [:preload("model")]
+  expect moves(planner.advance(at(preloaded_at))) == [:preload("model")]
   expect touch(edit planner, "new", 109m + 40s) == [:unload(lowest), :load("new")]
 }
 
@@ -271,7 +270,7 @@ test "of two preloads that are due together, the one that saves more gets the ro
   }
 
   _ = planner.advance(at(10h + 1m))
-  expect planner.advance(at(10h + 55m)) == [:preload("slow")]
+  expect moves(planner.advance(at(10h + 55m))) == [:preload("slow")]
 }
 
 test "of two preloads that save the same, the one used more recently gets the room" {
@@ -283,22 +282,22 @@ test "of two preloads that save the same, the one used more recently gets the ro
   }
 
   _ = planner.begin_use("busy", 10, 2s, at(10h + 1m))
-  expect planner.advance(at(10h + 55m)) == [:preload("second")]
+  expect moves(planner.advance(at(10h + 55m))) == [:preload("second")]
 }
 
 test "a preload that's unloaded to make room isn't loaded again" {
   var planner = Planner<Text>.new(10)
   train_hourly(edit planner, "a")
   _ = planner.advance(at(10h + 1m))
-  expect planner.advance(at(10h + 55m)) == [:preload("a")]
+  expect moves(planner.advance(at(10h + 55m))) == [:preload("a")]
   expect touch(edit planner, "b", 10h + 56m, 10, 0s) == [:unload("a"), :load("b")]
-  expect planner.advance(at(11h + 6m)) == [:unload("b")]
+  expect moves(planner.advance(at(11h + 6m))) == [:unload("b")]
 }
 
 test "after a failed load, the next use is cold and loads again" {
   var planner = Planner<Text>.new(100)
   (failed, _) = planner.begin_use("a", 10, 2s, at(0s))
-  planner.report_lost("a")
+  planner.report_lost(failed.load)
   expect planner.space_used() == 0
   expect touch(edit planner, "a", 1s) == [:load("a")]
   expect planner.end_use(failed, at(2s)) == []
@@ -309,23 +308,52 @@ test "a late report of a loss leaves the replacement loaded" {
   var planner = Planner<Text>.new(100)
   (first, _) = planner.begin_use("a", 60, 1s, at(0s))
   (second, _) = planner.begin_use("a", 60, 1s, at(0s))
-  planner.report_lost(first.key)
+  expect first.load == second.load
+  planner.report_lost(first.load)
   expect planner.space_used() == 0
 
   (third, _) = planner.begin_use("a", 60, 1s, at(11s))
-  expect third.start == :cold and planner.end_use(third, at(11s)) == []
-  planner.report_lost(second.key)
+  expect third.start == :cold and third.load.id != first.load.id
+  expect planner.end_use(third, at(11s)) == []
+  planner.report_lost(second.load)
   expect planner.space_used() == 60
   (fourth, actions) = planner.begin_use("a", 60, 1s, at(20s))
   expect fourth.start == :warm and actions == []
+}
+
+test "a load from before its key was forgotten isn't taken for a later one" {
+  var planner = Planner<Text>.new(100)
+  (first, _) = planner.begin_use("a", 60, 1s, at(0s))
+  _ = planner.end_use(first, at(0s))
+  expect planner.forget("a") == [:unload(first.load)]
+  (second, actions) = planner.begin_use("a", 60, 1s, at(1s))
+  expect actions == [:load(second.load)] and planner.end_use(second, at(1s)) == []
+  for (load, space) in [(first.load, 60), (second.load, 0), (second.load, 0)] {
+    planner.report_lost(load)
+    expect planner.space_used() == space
+  }
+}
+
+test "another planner's load is ignored, even if its key and number match" {
+  var first = Planner<Text>.new(100)
+  var second = if each(false, true) { copy first } else { Planner<Text>.new(100) }
+  (own, _) = first.begin_use("db", 10, 2s, at(0s))
+  (other, _) = second.begin_use("db", 10, 2s, at(0s))
+  expect own.load.id.number == other.load.id.number
+  first.report_lost(other.load)
+  expect first.is_loaded("db")
 }
 
 test "losing one resource leaves the others as they were" {
   var planner = Planner<Text>.new(100)
   _ = planner.begin_use("busy", 1, 2s, at(0s))
   _ = touch(edit planner, "idle", 0s, 20)
-  _ = touch(edit planner, "lost", 0s, 40)
-  for key in ["lost", "lost", "unknown"] { planner.report_lost(key) }
+  (use, _) = planner.begin_use("lost", 40, 2s, at(0s))
+  _ = planner.end_use(use, at(0s))
+  for key in ["idle", "lost", "lost", "unknown"] {
+    planner.report_lost(Load<Text> { key, id: use.load.id })
+  }
+
   expect planner.space_used() == 21 and planner.is_loaded("busy")
   expect touch(edit planner, "new", 1s, 80) == [:unload("idle"), :load("new")]
 }
@@ -333,15 +361,17 @@ test "losing one resource leaves the others as they were" {
 test "a lost resource isn't unloaded, but is still preloaded for its next use" {
   var planner = Planner<Text>.new(100)
   train_hourly(edit planner, "a")
-  planner.report_lost("a")
-  expect planner.advance(at(10h + 1m)) == []
-  expect planner.advance(at(10h + 55m)) == [:preload("a")]
+  (use, _) = planner.begin_use("a", 10, 2s, at(11h))
+  _ = planner.end_use(use, at(11h))
+  planner.report_lost(use.load)
+  expect planner.advance(at(11h + 1m)) == []
+  expect moves(planner.advance(at(11h + 55m))) == [:preload("a")]
 }
 
 test "a forgotten key is unloaded, and starts again from the default policy" {
   var planner = Planner<Text>.new(100)
   train_hourly(edit planner, "a")
-  expect planner.forget("a") == [:unload("a")]
+  expect moves(planner.forget("a")) == [:unload("a")]
   expect planner.forget("a") == [] and planner.next_wake() is none
   expect planner.gap_count("a") == 0 and planner.plan("a").policy == :default
 }

@@ -47,9 +47,9 @@ type Host { loaded_at: Map<Function, MonotonicTime> = Map(), time_loaded: Durati
 fn Host.carry_out(edit self, actions: [Action<Function>], now: MonotonicTime) {
   for action in actions {
     match action {
-      :load(function) | :preload(function) => @loaded_at[function] = now
-      :unload(function) => {
-        since = @loaded_at.swap_remove(function) else panic("only what's loaded is unloaded")
+      :load(load) | :preload(load) => @loaded_at[load.key] = now
+      :unload(load) => {
+        since = @loaded_at.swap_remove(load.key) else panic("only what's loaded is unloaded")
         @time_loaded += now - since
       }
     }

@@ -5,7 +5,7 @@
 
 import ../warmup { Action }
 import ./histogram { Span }
-import ./pool { Loaded, Start }
+import ./pool { Load, Loaded, Start }
 
 pub data Report { size: Size, startup: Span }
 
@@ -16,9 +16,11 @@ pub spec data Caller<K: Key + Copy + Owned> {
   // What each key's latest use reported.
   reports: SpecMap<K, Report>,
   held: SpecMap<K, Loaded>,
-  // The key of a cold use that's waiting to be told to load. Its space is already set aside.
-  waiting_for: K?,
-  // Whether it has ever been given an action that it couldn't carry out.
+  // The number of every load that it has ever held.
+  seen: SpecSet<Int>,
+  // The load that a cold use began, until it's told to carry that out. Its space is set aside.
+  waiting_for: Load<K>?,
+  // Whether it has ever been given an action that it couldn't carry out, or the wrong identity.
   is_harmed: Bool,
 }
 
@@ -28,6 +30,7 @@ pub spec fn Caller.new(budget: Size) -> Caller<K> {
     now: MonotonicTime.distant_past(),
     reports: SpecMap<K, Report>(),
     held: SpecMap<K, Loaded>(),
+    seen: SpecSet<Int>(),
     waiting_for: none,
     is_harmed: false,
   }
@@ -43,7 +46,7 @@ spec fn space_of<K: Key + Copy + Owned>(held: SpecMap<K, Loaded>) -> Int {
 spec fn Caller.hold(self, key: K, resource: Loaded) -> Caller<K> {
   claim result.space() == @space() - (@held.get(key)?.size else 0) + resource.size
 
-  Caller { ..self, held: @held.with_entry(key, resource) }
+  Caller { ..self, held: @held.with_entry(key, resource), seen: @seen.with_key(resource.id.number) }
 }
 
 pub spec fn Caller.at(self, now: MonotonicTime) -> Caller<K> {
@@ -56,14 +59,20 @@ pub spec fn Caller.start_of(self, key: K) -> Start {
   if @now < resource.ready_at { :loading } else { :warm }
 }
 
-pub spec fn Caller.begin_use(self, key: K, size: Size, startup: Span) -> Caller<K> {
+// A use has to name the load that's held, or a new one if there's none.
+pub spec fn Caller.begin_use(self, load: Load<K>, size: Size, startup: Span) -> Caller<K> {
+  Load { key, id } = load
+  is_misnamed = if @held.has(key) { not @holds(load) } else { @seen.has(id.number) }
   ready_at = @held.get(key)?.ready_at else (@now + startup)
   Caller {
-    ..@hold(key, Loaded { size, ready_at }),
+    ..@hold(key, Loaded { id, size, ready_at }),
     reports: @reports.with_entry(key, Report { size, startup }),
-    waiting_for: if @held.has(key) { none } else { key },
+    waiting_for: if @held.has(key) { none } else { load },
+    is_harmed: @is_harmed or is_misnamed,
   }
 }
+
+pub spec fn Caller.holds(self, load: Load<K>) -> Bool { @held.get(load.key)?.id == load.id }
 
 pub spec fn Caller.lose(self, key: K) -> Caller<K> {
   claim result.space() == @space() - (@held.get(key)?.size else 0)
@@ -79,12 +88,15 @@ pub spec fn Caller.carry_out(self, actions: [Action<K>]) -> Caller<K> {
 pub spec fn Caller.after(self, action: Action<K>) -> Caller<K> {
   harmed = Caller { ..self, is_harmed: true }
   match action {
-    :load(key) => if @waiting_for == key { Caller { ..self, waiting_for: none } } else { harmed }
-    :unload(key) => if @held.has(key) { @lose(key) } else { harmed }
-    :preload(key) => {
+    :load(load) => if @waiting_for == load { Caller { ..self, waiting_for: none } } else { harmed }
+    :unload(load) => if @holds(load) { @lose(load.key) } else { harmed }
+    :preload(Load { key, id }) => {
       report = @reports.get(key) else return harmed
-      if @held.has(key) or @space() + report.size > @budget { return harmed }
-      @hold(key, Loaded { size: report.size, ready_at: @now + report.startup })
+      if @held.has(key) or @seen.has(id.number) or @space() + report.size > @budget {
+        return harmed
+      }
+
+      @hold(key, Loaded { id, size: report.size, ready_at: @now + report.startup })
     }
   }
 }

@@ -7,10 +7,24 @@ pub type Start = warm | loading | cold
 
 pub data Counts { warm: Size = 0, loading: Size = 0, cold: Size = 0 }
 
+// Stands for one load or preload of a resource, until that's unloaded or lost.
+pub data Load<K: Key + Copy + Owned> { key: K, id: LoadId }
+
+pub type LoadId {
+  // How many loads and preloads began before this one, of any key.
+  pub readonly number: Size,
+  // The token of the latest use when it began, which tells it from another planner's load.
+  token: Int,
+}
+
+LoadId is Equal
+
 // Stands for one use of a resource, from its beginning to its end.
 pub type Use<K: Key + Copy + Owned> {
   pub readonly key: K,
   pub readonly start: Start,
+  // The load that it found, or that it began if it was cold.
+  pub readonly load: Load<K>,
   // How many uses began before this one.
   pub readonly number: Size,
   // A random number that tells this use from another planner's. It's drawn for each use, and not
@@ -18,7 +32,7 @@ pub type Use<K: Key + Copy + Owned> {
   pub readonly token: Int,
 }
 
-pub data Loaded { size: Size, ready_at: MonotonicTime }
+pub data Loaded { id: LoadId, size: Size, ready_at: MonotonicTime }
 
 pub type Pool<K: Key + Copy + Owned> {
   loaded: Map<K, Loaded>,
@@ -28,16 +42,28 @@ pub type Pool<K: Key + Copy + Owned> {
   pub readonly space_used: i128,
   pub readonly use_count: Size,
   pub readonly counts: Counts,
+  pub readonly next_id: LoadId,
 }
   claim @space_used == @loaded.values().sum(resource => resource.size)
   claim @use_count == @counts.warm + @counts.loading + @counts.cold
+  claim every _, resource in @loaded { resource.id.number < @next_id.number }
 
 pub fn Pool.new() -> Pool<K> {
-  Pool { loaded: Map(), open: Map(), space_used: 0, use_count: 0, counts: Counts {} }
+  Pool {
+    loaded: Map(),
+    open: Map(),
+    space_used: 0,
+    use_count: 0,
+    counts: Counts {},
+    next_id: LoadId { number: 0, token: 0 },
+  }
 }
 
 // Whether the resource takes up space, as it does from the moment that its load begins.
 pub fn Pool.is_loaded(self, key: K) -> Bool { @loaded.has(key) }
+
+// The load that's now held for a key.
+pub fn Pool.id_of(self, key: K) -> LoadId? { @loaded.get(key)?.id }
 
 pub fn Pool.is_in_use(self, key: K) -> Bool {
   claim every use: Use<K> {
@@ -64,8 +90,19 @@ pub fn Pool.begin_use(edit self, key: K, size: Size, startup: Span, now: Monoton
   claim result.start == (old self).start_at(key, now)
   claim is_counted_once(old @counts, @counts, result.start)
   claim result.number == old @use_count
-  claim @resource(key)
-    == Loaded { size, ready_at: (old self).resource(key)?.ready_at else (now + startup) }
+  claim result.load.key == key
+  claim if (old self).id_of(key) is some(id) {
+    result.load.id == id and @next_id.number == old @next_id.number
+  } else {
+    result.load.id.number == old @next_id.number and @next_id.number == old @next_id.number + 1
+  }
+
+  claim @resource(key) == Loaded {
+    id: result.load.id,
+    size,
+    ready_at: (old self).resource(key)?.ready_at else (now + startup),
+  }
+
   claim @differs_only_at(key, old self)
   claim every other: K {
     @is_in_use(other) == (other == key or (old self).is_in_use(other))
@@ -75,13 +112,16 @@ pub fn Pool.begin_use(edit self, key: K, size: Size, startup: Span, now: Monoton
     @is_open(use) == ((old self).is_open(use) or use.is_same_as(result))
   }
 
+  token = Random.below(Int.max_value())
+  @next_id.token = token
+  id = @id_of(key) else @new_id()
   var start = Start.cold, ready_at = now + startup
   if @loaded.get(key) is some(resource) {
     start = if resource.ready_at <= now { :warm } else { :loading }
     ready_at = resource.ready_at
   }
 
-  @hold(key, Loaded { size, ready_at })
+  @hold(key, Loaded { id, size, ready_at })
   match start {
     :warm => @counts.warm += 1
     :loading => @counts.loading += 1
@@ -90,9 +130,8 @@ pub fn Pool.begin_use(edit self, key: K, size: Size, startup: Span, now: Monoton
 
   number = @use_count
   @use_count += 1
-  token = Random.below(Int.max_value())
   @open.get_or_insert(key, Set()).add((number, token))
-  Use { key, start, number, token }
+  Use { key, start, load: Load { key, id }, number, token }
 }
 
 pub fn Pool.end_use(edit self, use: Use<K>) {
@@ -109,23 +148,34 @@ pub fn Pool.end_use(edit self, use: Use<K>) {
   if @open[use.key].is_empty() { @open.swap_remove(use.key) }
 }
 
-pub fn Pool.preload(edit self, key: K, size: Size, ready_at: MonotonicTime) {
-  claim @resource(key) == Loaded { size, ready_at } and @differs_only_at(key, old self)
+pub fn Pool.preload(edit self, key: K, size: Size, ready_at: MonotonicTime) -> LoadId {
+  claim @resource(key) == Loaded { id: result, size, ready_at } and @differs_only_at(key, old self)
+  claim result == old @next_id and @next_id.number == result.number + 1
 
-  @hold(key, Loaded { size, ready_at })
+  id = @new_id()
+  @hold(key, Loaded { id, size, ready_at })
+  id
 }
 
-// Frees a resource's space, and returns false if it wasn't loaded.
-pub fn Pool.release(edit self, key: K) -> Bool {
-  claim result == (old self).is_loaded(key)
+// Frees a resource's space, and returns which load that was, or none if it wasn't loaded.
+pub fn Pool.release(edit self, key: K) -> LoadId? {
+  claim result == (old self).id_of(key)
   claim not @is_loaded(key) and @differs_only_at(key, old self)
 
-  resource = @loaded.swap_remove(key) else return false
+  resource = try @loaded.swap_remove(key)
   @space_used -= resource.size
-  true
+  resource.id
+}
+
+fn Pool.new_id(edit self) -> LoadId {
+  id = @next_id
+  @next_id.number += 1
+  id
 }
 
 fn Pool.hold(edit self, key: K, resource: Loaded) {
+  proved require resource.id.number < @next_id.number
+
   if @loaded.put(key, resource) is some(earlier) { @space_used -= earlier.size }
   @space_used += resource.size
 }

@@ -19,11 +19,11 @@ test "a resource is in use until the last of its uses ends" {
 
 test "the space used follows each resource's latest size" {
   var pool = Pool<Text>.new()
-  pool.preload("a", 5, at(0s))
-  pool.preload("b", 20, at(0s))
+  _ = pool.preload("a", 5, at(0s))
+  id = pool.preload("b", 20, at(0s))
   _ = pool.begin_use("a", 7, 2s, at(0s))
   expect pool.space_used == 27
-  expect pool.release("b") and not pool.release("b")
+  expect pool.release("b") == id and pool.release("b") is none
   expect pool.space_used == 7
 }
 

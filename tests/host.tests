@@ -1,6 +1,6 @@
 // A caller that does as it's told, and checks that no action harms it.
 
-import warmup { Action, Counts, Planner, Settings, Span, Use }
+import warmup { Action, Counts, Load, Planner, Settings, Span, Use }
 
 pub type Name = ann | bob | cat | dan
 
@@ -13,7 +13,7 @@ pub data Host {
   now: MonotonicTime = MonotonicTime.distant_past(),
   uses: List<Use<Name>> = [],
   // Every load and preload that it has ever carried out.
-  loads: List<Name> = [],
+  loads: List<Load<Name>> = [],
   held: Map<Name, Held> = Map(),
   reported: Map<Name, (Size, Span)> = Map(),
   counts: Counts = Counts {},
@@ -38,7 +38,7 @@ pub fn Host.begin(edit self, key: Name, size: Size, startup: Span) -> List<Actio
   @uses.push(use)
   @reported[key] = (size, startup)
   @carry_out(actions)
-  expect @held.has(key)
+  expect @loads[@held[key].position] == use.load
   actions
 }
 
@@ -62,9 +62,9 @@ pub fn Host.advance(edit self) -> List<Action<Name>> {
 // Reports that one of its loads is gone. That may be old news, and then it holds what it did
 // before.
 pub fn Host.lose(edit self, position: Int) {
-  key = @loads[position]
-  @planner.report_lost(key)
-  if @held.get(key)?.position == position { @held.swap_remove(key) }
+  load = @loads[position]
+  @planner.report_lost(load)
+  if @held.get(load.key)?.position == position { @held.swap_remove(load.key) }
   @carry_out([])
 }
 
@@ -87,14 +87,17 @@ fn Host.space(self) -> Int { @held.values().sum(resource => resource.size) }
 fn Host.carry_out(edit self, actions: [Action<Name>]) {
   for action in actions {
     match action {
-      :unload(key) => expect not @is_using(key) and @held.swap_remove(key) is not none
-      :load(key) => {
-        expect @is_using(key)
-        @hold(key)
+      :unload(load) => {
+        expect not @is_using(load.key)
+        expect @held.swap_remove(load.key) is some(resource) and @loads[resource.position] == load
       }
-      :preload(key) => {
-        expect @planner.gap_count(key) >= @settings.min_gaps
-        @hold(key)
+      :load(load) => {
+        expect @is_using(load.key)
+        @hold(load)
+      }
+      :preload(load) => {
+        expect @planner.gap_count(load.key) >= @settings.min_gaps
+        @hold(load)
         expect @space() <= @planner.budget
       }
     }
@@ -110,11 +113,11 @@ fn Host.carry_out(edit self, actions: [Action<Name>]) {
   }
 }
 
-fn Host.hold(edit self, key: Name) {
-  expect not @held.has(key)
-  (size, startup) = @reported[key]
-  @held[key] = Held { position: @loads.size, size, ready_at: @now + startup }
-  @loads.push(key)
+fn Host.hold(edit self, load: Load<Name>) {
+  expect not @held.has(load.key) and load.id.number == @loads.size
+  (size, startup) = @reported[load.key]
+  @held[load.key] = Held { position: @loads.size, size, ready_at: @now + startup }
+  @loads.push(load)
 }
 
 type Step =

@@ -4,6 +4,7 @@
 import random
 import warmup { Action, Percent, Plan, Settings }
 import ./host { Host, Name }
+import ./moves { Move, moves }
 import ./plans { Stretch, bin_around, plain_plan }
 
 data Item {
@@ -87,9 +88,9 @@ fn Model.fits_without(self, keys: [Name], size: Int) -> Bool {
   @space() - keys.sum(key => @items[key].size) + size <= @budget
 }
 
-fn Model.unload(edit self, keys: [Name]) -> List<Action<Name>> {
+fn Model.unload(edit self, keys: [Name]) -> List<Move<Name>> {
   for key in keys { @items[key].is_loaded = false }
-  keys.map(key => Action<Name>.unload(key))
+  keys.map(key => Move<Name>.unload(key))
 }
 
 fn Model.begin(
@@ -98,7 +99,7 @@ fn Model.begin(
   size: Int,
   startup: Duration,
   now: MonotonicTime,
-) -> List<Action<Name>> {
+) -> List<Move<Name>> {
   if edit @items.get(key) is some(known) and known.open_uses == 0 {
     known.gaps.push(bin_around(now - known.idle_since))
     if known.gaps.size > @settings.max_gaps { _ = known.gaps.remove(0) }
@@ -106,7 +107,7 @@ fn Model.begin(
 
   plan = plain_plan(@items.get(key)?.gaps else [], startup, @settings)
   item = @items.get(key) else Item { plan, idle_since: now, ready_at: now }
-  load: List<Action<Name>> = if item.is_loaded { [] } else { [:load(key)] }
+  load: List<Move<Name>> = if item.is_loaded { [] } else { [:load(key)] }
   @use_count += 1
   @items[key] = Item {
     ..item,
@@ -122,7 +123,7 @@ fn Model.begin(
   load + @advance(now)
 }
 
-fn Model.end(edit self, key: Name, now: MonotonicTime) -> List<Action<Name>> {
+fn Model.end(edit self, key: Name, now: MonotonicTime) -> List<Move<Name>> {
   edit item = @items[key]
   item.open_uses -= 1
   item.idle_since = now
@@ -130,12 +131,12 @@ fn Model.end(edit self, key: Name, now: MonotonicTime) -> List<Action<Name>> {
   @advance(now)
 }
 
-fn Model.forget(edit self, key: Name) -> List<Action<Name>> {
+fn Model.forget(edit self, key: Name) -> List<Move<Name>> {
   if @items.get(key)?.open_uses != 0 { return [] }
   if @items.swap_remove(key)?.is_loaded == true { [:unload(key)] } else { [] }
 }
 
-fn Model.advance(edit self, now: MonotonicTime) -> List<Action<Name>> {
+fn Model.advance(edit self, now: MonotonicTime) -> List<Move<Name>> {
   var actions = @unload(@ranked(now, item => item.is_loaded and item.is_unwanted(now)))
   forgotten = @ranked(
     now,
@@ -154,7 +155,7 @@ fn Model.advance(edit self, now: MonotonicTime) -> List<Action<Name>> {
   actions
 }
 
-fn Model.try_preload(edit self, key: Name, now: MonotonicTime) -> List<Action<Name>> {
+fn Model.try_preload(edit self, key: Name, now: MonotonicTime) -> List<Move<Name>> {
   item = @items[key]
   victims = @victims(now, item.size)
   lost = victims.sum(victim => @items[victim].saving(now).micros())
@@ -173,8 +174,8 @@ fn Model.try_preload(edit self, key: Name, now: MonotonicTime) -> List<Action<Na
 }
 
 // The host checks the order of the actions.
-fn expect_same(actual: [Action<Name>], expected: [Action<Name>]) {
-  expect actual.map(action => "{action}").sorted() == expected.map(action => "{action}").sorted()
+fn expect_same(actual: [Action<Name>], expected: [Move<Name>]) {
+  expect moves(actual).map(move => "{move}").sorted() == expected.map(move => "{move}").sorted()
 }
 
 // One key is periodic, one skips some of its runs, one comes in bursts and one comes at random.
@@ -236,7 +237,7 @@ fn compare(seed: Int, longest_startup: Duration) -> Int {
     // Of the latest loads, some are still held, and some have been replaced.
     if rng.below(50) == 0 {
       position = host.loads.size - 1 - rng.below(min(host.loads.size, 8))
-      key = host.loads[position]
+      key = host.loads[position].key
       host.lose(position)
       if edit model.items.get(key) is some(item) and not host.held.has(key) {
         item.is_loaded = false

@@ -2,11 +2,11 @@
 
 import sim
 import tasks
-import warmup { Action, Counts, Planner, Settings, Use }
+import warmup { Action, Counts, Load, LoadId, Planner, Settings, Use }
 
-shared port Database = Connections { acquire, release, is_open, counts }
+shared port Database = Connections { acquire, release, report_lost, is_open, counts }
 
-type Connections { planner: Planner<Int>, open: Set<Int> = Set() }
+type Connections { planner: Planner<Int>, open: Map<Int, LoadId> = Map() }
 
 fn Connections.acquire(edit self, key: Int, now: MonotonicTime) -> Use<Int> {
   (use, actions) = @planner.begin_use(key, 1, 1s, now)
@@ -18,6 +18,12 @@ fn Connections.release(edit self, use: Use<Int>, now: MonotonicTime) {
   @carry_out(@planner.end_use(use, now) catch _ { panic("each use is ended once") })
 }
 
+fn Connections.report_lost(edit self, load: Load<Int>) {
+  if @open.get(load.key) == load.id { @open.swap_remove(load.key) }
+  @planner.report_lost(load)
+  expect @planner.space_used() == @open.size
+}
+
 fn Connections.is_open(self, key: Int) -> Bool { @open.has(key) }
 
 fn Connections.counts(self) -> Counts { @planner.counts() }
@@ -25,8 +31,8 @@ fn Connections.counts(self) -> Counts { @planner.counts() }
 fn Connections.carry_out(edit self, actions: [Action<Int>]) {
   for action in actions {
     match action {
-      :load(key) | :preload(key) => expect @open.add(key)
-      :unload(key) => expect @open.swap_remove(key)
+      :load(load) | :preload(load) => expect @open.put(load.key, load.id) is none
+      :unload(load) => expect @open.swap_remove(load.key) == load.id
     }
   }
 }
@@ -53,4 +59,19 @@ test "no task loses its connection to another, and each use is counted" {
   counts = Database.counts()
   expect counts.warm + counts.loading + counts.cold == 80
   expect [0, 1, 2, 3, 4].count(key => Database.is_open(key)) <= 2
+}
+
+test "tasks that share a connection may each report its loss" {
+  simulate(() => {
+    _ = tasks.map_index(4, task => {
+      for _ in 0..5 {
+        use = Database.acquire(0, Clock.monotonic())
+        _ = tasks.sleep(1s * (1 + task + Sim.below(3)))
+        Database.report_lost(use.load)
+        Database.release(use, Clock.monotonic())
+      }
+    })
+  })
+
+  expect not Database.is_open(0)
 }
