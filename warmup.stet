@@ -31,6 +31,16 @@ pub type LoadId = pool.LoadId
 // load or preload that it ends.
 pub type Action<K: Key + Copy + Owned> = load(Load<K>) | preload(Load<K>) | unload(Load<K>)
 
+Action<K: Key + Copy + Owned + Shown> is Shown {
+  fn text(self) -> LogLine {
+    match self {
+      :load(load) => "load {load.key} #{load.id.number}"
+      :preload(load) => "preload {load.key} #{load.id.number}"
+      :unload(load) => "unload {load.key} #{load.id.number}"
+    }
+  }
+}
+
 // Why a resource is unloaded. Only `forget` unloads on request.
 type Cause = plan | space | request
 
