@@ -16,6 +16,17 @@ fn touch(
   moves(actions + planner.end_use(use, at(time)))
 }
 
+// Calls advance at each wake up to a time, and returns what was done, with the second that it was
+// in.
+fn wait_until(edit planner: Planner<Text>, time: Duration) -> List<(Duration, Move<Text>)> {
+  var done = List<(Duration, Move<Text>)>()
+  while planner.next_wake() is some(wake) and wake <= at(time) {
+    done += moves(planner.advance(wake)).map(move => ((wake - at(0s)) / 1s * 1s, move))
+  }
+
+  done
+}
+
 // Gives a key ten gaps of an hour, with the last use at 10h.
 fn train_hourly(edit planner: Planner<Text>, key: Text) {
   for hour in 0..=10 { _ = touch(edit planner, key, 1h * hour) }
@@ -136,6 +147,48 @@ test "an hourly key is unloaded, preloaded, and then expires if its use doesn't 
   expect planner.advance(at(11h + 5m)) == []
   expect moves(planner.advance(at(11h + 10m))) == [:unload("a")]
   expect planner.advance(at(12h)) == []
+}
+
+test "a busy key stays loaded through its short lulls" {
+  var planner = Planner<Text>.new(100), time = 0s
+  for count in 1..=1000 {
+    _ = wait_until(edit planner, time)
+    _ = touch(edit planner, "a", time, 1, 60s)
+    time += if count % 25 == 0 { 30s } else { 1s }
+  }
+
+  expect planner.counts() == Counts { warm: 969, loading: 30, cold: 1 }
+}
+
+// Gives "a" ten gaps of two minutes, with the last use at 20m, and unloads it. Its preload window
+// is from about 98.4s to 132.6s after that.
+fn train_frequent(edit planner: Planner<Text>) {
+  for count in 0..=10 { _ = touch(edit planner, "a", 2m * count, 1, 5s) }
+  expect wait_until(edit planner, 21m) == [(20m + 10s, :unload("a"))]
+}
+
+test "a learned plan keeps its pause, and lasts as long as the default one" {
+  var planner = Planner<Text>.new(100)
+  train_frequent(edit planner)
+  expect planner.plan("a").expire_after == 10m
+  expect wait_until(edit planner, 1h) == [(20m + 98s, :preload("a")), (30m, :unload("a"))]
+}
+
+test "a preload that finds no room in its window isn't tried after it" {
+  var planner = Planner<Text>.new(100)
+  train_frequent(edit planner)
+  (use, _) = planner.begin_use("b", 100, 0s, at(20m + 60s))
+  expect wait_until(edit planner, 20m + 140s) == []
+  expect planner.end_use(use, at(20m + 140s)) == []
+  _ = planner.forget("b")
+  expect planner.next_wake() == at(30m) and wait_until(edit planner, 1h) == []
+}
+
+test "a late call doesn't preload between the window's end and the expiry" {
+  var planner = Planner<Text>.new(100)
+  train_frequent(edit planner)
+  idle = each(132s, 133s)
+  expect moves(planner.advance(at(20m + idle))) == if idle == 132s { [:preload("a")] } else { [] }
 }
 
 test "a preloaded resource is warm once its startup time has passed" {
