@@ -537,6 +537,7 @@ spec fn unloaded<K: Key + Copy + Owned>(actions: [Action<K>]) -> [K] {
   actions.flat_map(action => if action is :unload(load) { [load.key] } else { [] })
 }
 
+// The default policy is for just those keys with too few gaps, and no learned plan expires sooner.
 spec fn follows_default_rule(plan: Plan, gap_count: Int, settings: Settings) -> Bool {
   if gap_count < settings.min_gaps {
     plan.policy == :default
@@ -544,6 +545,7 @@ spec fn follows_default_rule(plan: Plan, gap_count: Int, settings: Settings) -> 
       and plan.expire_after == settings.default_keep_alive
   } else {
     plan.policy != :default
+      and if plan.policy == :learned { plan.expire_after >= settings.default_keep_alive }
   }
 }
 

@@ -46,7 +46,7 @@ pub fn plan_for(gaps: Histogram, startup: Span, settings: Settings) -> Plan {
   claim match result.policy {
     :default => result.pause is none and result.expire_after == settings.default_keep_alive
     :irregular => result.pause is none and result.expire_after == settings.irregular_keep_alive
-    :learned => true
+    :learned => result.expire_after >= settings.default_keep_alive
   }
 
   if gaps.gap_count() < settings.min_gaps {

@@ -2,14 +2,15 @@
 // key on every call. Its plans come from the plain version of planning.
 
 import random
-import warmup { Action, Percent, Plan, Settings }
+import warmup { Action, Percent, Plan, Settings, Span }
 import ./host { Host, Name }
 import ./moves { Move, moves }
-import ./plans { Stretch, bin_around, plain_plan }
+import ./plans { Stretch, bin_around, plain_plan, plain_window_end }
 
 data Item {
   gaps: List<Stretch> = [],
   plan: Plan,
+  window_end: Duration = 0s,
   size: Int = 0,
   startup: Duration = 0s,
   latest_use: Int = 0,
@@ -57,7 +58,7 @@ fn Item.is_unwanted(self, now: MonotonicTime) -> Bool {
 fn Item.wakes(self, forget_after: Duration) -> List<MonotonicTime> {
   var times: List<Duration> = [@plan.expire_after, max(@plan.expire_after, forget_after)]
   if @plan.pause is some(pause) { times += [pause.unload_after, pause.preload_after] }
-  if @next_try is some(time) and time < @plan.expire_after { times.push(time) }
+  if @next_try is some(time) and time < @window_end { times.push(time) }
   times.map(time => @idle_since + time)
 }
 
@@ -112,6 +113,7 @@ fn Model.begin(
   @items[key] = Item {
     ..item,
     plan,
+    window_end: plain_window_end(item.gaps, @settings),
     size,
     startup,
     latest_use: @use_count,
@@ -146,7 +148,7 @@ fn Model.advance(edit self, now: MonotonicTime) -> List<Move<Name>> {
 
   due = @ranked(
     now,
-    item => item.next_try is some(time) and time <= now - item.idle_since < item.plan.expire_after,
+    item => item.next_try is some(time) and time <= now - item.idle_since < item.window_end,
   )
   wanted = due.filter(key => not @items[key].is_loaded)
   for key in due { @items[key].next_try = none }
@@ -168,8 +170,7 @@ fn Model.try_preload(edit self, key: Name, now: MonotonicTime) -> List<Move<Name
   }
 
   pause = item.plan.pause else panic("a preload ends a pause")
-  @items[key].next_try =
-    now - item.idle_since + (item.plan.expire_after - pause.preload_after) / 8 + 1us
+  @items[key].next_try = now - item.idle_since + (item.window_end - pause.preload_after) / 8 + 1us
   []
 }
 
@@ -189,13 +190,13 @@ fn next_gap(key: Name, edit rng: random.Rng) -> Duration {
 }
 
 // Runs both through five hours of traffic, and returns how many keys were displaced by preloads.
-fn compare(seed: Int, longest_startup: Duration) -> Int {
+fn compare(seed: Int, longest_startup: Duration, default_keep_alive: Span) -> Int {
   var rng = random.new(u64(seed))
   budget = Size(4 + rng.below(12))
   settings = Settings {
     min_gaps: 5,
     max_gaps: 20,
-    default_keep_alive: 3m,
+    default_keep_alive,
     irregular_keep_alive: 5m,
     outlier_percent: Percent(rng.below(12)),
     margin_percent: Percent(rng.below(20)),
@@ -258,8 +259,13 @@ test "the planner acts as the plain version does" {
 
   // Loads that take much of a gap are often still under way when keys are ranked.
   longest_startup = each(15s, 2m)
+
+  // The longer of these outlasts every preload window.
+  default_keep_alive = each(3m, 12m)
   var displaced_count = 0
-  for seed in 0..30 { displaced_count += compare(seed, longest_startup) }
+  for seed in 0..30 {
+    displaced_count += compare(seed, longest_startup, default_keep_alive)
+  }
 
   // The runs would show little if preloads never had to compete.
   expect displaced_count > 100

@@ -36,8 +36,13 @@ pub fn plain_plan(gaps: [Stretch], startup: Duration, settings: Settings) -> Pla
   Plan {
     policy: :learned,
     pause: if pause.preload_after - pause.unload_after <= startup { none } else { pause },
-    expire_after: longest + plain_margin(longest, settings),
+    expire_after: max(longest + plain_margin(longest, settings), settings.default_keep_alive),
   }
+}
+
+// A preload window ends when the plan would expire if the gaps alone decided that.
+pub fn plain_window_end(gaps: [Stretch], settings: Settings) -> Duration {
+  plain_plan(gaps, 0s, Settings { ..settings, default_keep_alive: 0s }).expire_after
 }
 
 // Every stretch that has only outliers in it, and at least four gaps after it.
