@@ -12,11 +12,6 @@
 - **Should a displaced preload be loaded again?** It isn't. But a daily key is preloaded about three
   hours early, and one brief use that needs its room then makes it cold, even if the room is free
   again for hours. It could be tried again like a preload that finds no room.
-- **Should rare long gaps be learned?** The longest 5% are outliers, however regular. So a key
-  that's used 17 or more times a burst is cold at each burst's start. And one that's used every
-  second, with a 30s lull after each 25 uses, expires after 11s even if it takes a minute to start:
-  40 of 1,000 uses are cold, where the default policy has one. A learned plan could instead last at
-  least as long as the default keep-alive, which would hold more space.
 - **May a use go over the budget?** SPEC.md only limits preloading, and a use is reported and not
   requested. So a use is never refused, and resources in use can exceed the budget by any amount.
 - **When is a load finished?** SPEC.md has the user report a startup time, and not the end of a
@@ -35,6 +30,7 @@
 5. If I do what I'm told, I hold just what the planner thinks I hold, however late or often I report
    a load that was lost. I'm never told to load what I have, or to unload what I don't.
 6. When space is short, what's expected to save me the least startup time goes first.
+7. A learned plan never expires sooner than the default policy would.
 
 ## Other rules
 - A time that's earlier than one already given counts as that later time.
@@ -60,5 +56,5 @@
 - Of two keys that save the same, the one whose latest use began earlier ranks lower.
 - A resource of size 0 is never unloaded to make room.
 - Nothing is unloaded for a preload that still wouldn't fit.
-- A preload that finds no room is tried up to eight times in all, spread evenly until its expiry.
+- A preload that finds no room is tried up to eight times in all, spread evenly over its window.
 - An idle period has at most one preload, even if the resource is then displaced or lost.

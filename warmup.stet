@@ -309,7 +309,9 @@ fn Planner.record_use(edit self, key: K, size: Size, startup: Span) -> Use<K> {
   known.size = size
   known.startup = startup
   if not @pool.is_loaded(key) { known.ready_at = @now + startup }
-  known.plan = planning.plan_for(known.gaps, startup, @settings)
+  schedule = planning.schedule_for(known.gaps, startup, @settings)
+  known.plan = schedule.plan
+  known.window_end = schedule.window_end
   use = @pool.begin_use(key, size, startup, @now)
   @caller = proof_only(@caller.begin_use(use.load, size, startup))
   use
@@ -352,7 +354,7 @@ fn Planner.run_timer(edit self, key: K, edit actions: List<Action<K>>) -> Bool {
   claim stays_in_step(old @caller, old actions, @caller, actions)
 
   match @histories[key].stage_at(@now) {
-    :awaited(_) if not @pool.is_loaded(key) => {
+    :awaited(_) if not @pool.is_loaded(key) and @histories[key].is_in_preload_window(@now) => {
       @histories[key].ready_at = @now + @histories[key].startup
       return true
     }
@@ -554,13 +556,13 @@ spec fn Planner.are_awaited(self, keys: [K]) -> Bool {
   has_no_repeats(keys) and every key in keys { @is_awaited(key) }
 }
 
-// The key is idle and isn't loaded, the pause in its learned plan is over, and it's ranked as a
-// load that begins now.
+// The key is idle and isn't loaded, it's in its preload window, and it's ranked as a load that
+// begins now.
 spec fn Planner.is_awaited(self, key: K) -> Bool {
   known = @histories.get(key) else return false
   not @pool.is_in_use(key)
     and not @pool.is_loaded(key)
-    and known.stage_at(@now) is :awaited(_)
+    and known.is_in_preload_window(@now)
     and known.ready_at == @now + known.startup
 }
 

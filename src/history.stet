@@ -1,14 +1,16 @@
 // What's known of one key, and where it stands in its plan.
 
 import ./histogram { Bin, Histogram, Span }
-import ./planning { Plan, Settings }
+import ./planning { Plan, Schedule, Settings }
 
-// A preload that finds no room is tried this many times, spread over the time until its expiry.
+// A preload that finds no room is tried this many times, spread over its window.
 const preload_tries = 8
 
 pub data History {
   gaps: Histogram,
   plan: Plan,
+  // The idle time at which its preload window ends.
+  window_end: Duration,
   // The number of its latest use, and what that use reported.
   latest_use: Size,
   size: Size,
@@ -25,8 +27,10 @@ pub type Stage = kept(MonotonicTime) | paused(MonotonicTime) | awaited(Monotonic
 
 pub fn History.new(settings: Settings, now: MonotonicTime) -> History {
   gaps = Histogram.new()
+  Schedule { plan, window_end } = planning.schedule_for(gaps, 0s, settings)
   History {
-    plan: planning.plan_for(gaps, 0s, settings),
+    plan,
+    window_end,
     gaps,
     latest_use: 0,
     size: 0,
@@ -53,11 +57,15 @@ pub fn History.stage_at(self, now: MonotonicTime) -> Stage {
   }
 }
 
+pub fn History.is_in_preload_window(self, now: MonotonicTime) -> Bool {
+  @stage_at(now) is :awaited(_) and now < @idle_since + @window_end
+}
+
 // When to try again after a preload has found no room. After the last try, it's the expiry.
 pub fn History.next_try(self, now: MonotonicTime) -> MonotonicTime {
   pause = @plan.pause else panic("only a plan with a pause has a preload")
-  interval = (@plan.expire_after - pause.preload_after) / preload_tries + 1us
-  min(now + interval, @expiry())
+  interval = (@window_end - pause.preload_after) / preload_tries + 1us
+  if @is_in_preload_window(now + interval) { now + interval } else { @expiry() }
 }
 
 // The startup time that having the resource loaded is expected to save. It only saves any if its

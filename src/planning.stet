@@ -38,27 +38,32 @@ pub data Plan { policy: Policy, pause: Pause? = none, expire_after: Duration }
 // A part of an idle period in which no use is expected, and so the resource isn't kept.
 pub data Pause { unload_after: Duration, preload_after: Duration }
 
+// A preload is only tried from the end of the pause until `window_end`, after which no use is
+// expected. The plan may keep a loaded resource for longer.
+pub data Schedule { plan: Plan, window_end: Duration = 0s }
+
 // A stretch of idle time in which almost no gaps ended.
 type Quiet { start: Duration, end: Duration }
 
-pub fn plan_for(gaps: Histogram, startup: Span, settings: Settings) -> Plan {
-  claim (result.policy == :default) == (gaps.gap_count() < settings.min_gaps)
-  claim match result.policy {
-    :default => result.pause is none and result.expire_after == settings.default_keep_alive
-    :irregular => result.pause is none and result.expire_after == settings.irregular_keep_alive
-    :learned => result.expire_after >= settings.default_keep_alive
+pub fn schedule_for(gaps: Histogram, startup: Span, settings: Settings) -> Schedule {
+  claim (result.plan.policy == :default) == (gaps.gap_count() < settings.min_gaps)
+  claim result.plan.policy == :learned or result.plan.pause is none
+  claim match result.plan.policy {
+    :default => result.plan.expire_after == settings.default_keep_alive
+    :irregular => result.plan.expire_after == settings.irregular_keep_alive
+    :learned => result.plan.expire_after >= settings.default_keep_alive
   }
 
   if gaps.gap_count() < settings.min_gaps {
-    return Plan { policy: :default, expire_after: settings.default_keep_alive }
+    return Schedule { plan: Plan { policy: :default, expire_after: settings.default_keep_alive } }
   }
 
   learn(gaps, startup, settings)
-    else Plan { policy: :irregular, expire_after: settings.irregular_keep_alive }
+    else Schedule { plan: Plan { policy: :irregular, expire_after: settings.irregular_keep_alive } }
 }
 
 // Returns none if the gaps have no pattern.
-fn learn(gaps: Histogram, startup: Span, settings: Settings) -> Plan? {
+fn learn(gaps: Histogram, startup: Span, settings: Settings) -> Schedule? {
   outliers = (gaps.gap_count() * settings.outlier_percent + 50) / 100
   bins = without_longest(gaps.bins, outliers)
   longest = (try bins.last()).end()
@@ -70,11 +75,14 @@ fn learn(gaps: Histogram, startup: Span, settings: Settings) -> Plan? {
 
   // A pause that's no longer than the load that ends it would cost more than it saves.
   is_worthwhile = preload_after - unload_after > startup
-  Plan {
+  window_end = longest + margin(longest, settings)
+  plan = Plan {
     policy: :learned,
     pause: if is_worthwhile { Pause { unload_after, preload_after } } else { none },
-    expire_after: longest + margin(longest, settings),
+    expire_after: max(window_end, settings.default_keep_alive),
   }
+
+  Schedule { plan, window_end }
 }
 
 // Leaves out the last bins, as long as they hold no more than `outliers` gaps between them.

@@ -7,7 +7,7 @@ fn histogram_of(gaps: [Duration]) -> Histogram {
 }
 
 fn plan_of(gaps: [Duration], startup: Span = 2s, settings: Settings = Settings {}) -> Plan {
-  plan_for(histogram_of(gaps), startup, settings)
+  schedule_for(histogram_of(gaps), startup, settings).plan
 }
 
 // Whether a use that comes after this gap finds its resource ready.
@@ -26,11 +26,13 @@ test "the default policy lasts until the tenth gap" {
 
 test "a periodic key is unloaded at once, and is ready shortly before its next use" {
   period = each(1m, 1h, 24h, 24h * 365)
-  plan = plan_of(List.filled(10, period))
+  Schedule { plan, window_end } =
+    schedule_for(histogram_of(List.filled(10, period)), 2s, Settings {})
   pause = plan.pause else panic("no pause")
   expect pause.unload_after == 10s
   expect period * 3 / 4 < pause.preload_after < period - 2s
-  expect period < plan.expire_after < period * 5 / 4
+  expect period < window_end < period * 5 / 4
+  expect plan.expire_after == if period == 1m { 10m } else { window_end }
 }
 
 test "a slower start is preloaded that much earlier" {
@@ -146,9 +148,10 @@ test "a learned plan is warm for all but the outliers" (minutes: List<u8>, secon
 }
 
 test "a plan's times are in order" (gaps: List<Span>, startup: Span, settings: Settings) {
-  plan = plan_for(histogram_of(gaps.flat_map(gap => List.filled(4, gap))), startup, settings)
+  recorded = histogram_of(gaps.flat_map(gap => List.filled(4, gap)))
+  Schedule { plan, window_end } = schedule_for(recorded, startup, settings)
   expect plan.expire_after >= 0s
   if plan.pause is some(pause) {
-    expect 0s <= pause.unload_after < pause.preload_after <= plan.expire_after
+    expect 0s <= pause.unload_after < pause.preload_after <= window_end <= plan.expire_after
   }
 }
