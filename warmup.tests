@@ -28,8 +28,8 @@ fn wait_until(edit planner: Planner<Text>, time: Duration) -> List<(Duration, Mo
 }
 
 // Gives a key ten gaps of an hour, with the last use at 10h.
-fn train_hourly(edit planner: Planner<Text>, key: Text) {
-  for hour in 0..=10 { _ = touch(edit planner, key, 1h * hour) }
+fn train_hourly(edit planner: Planner<Text>, key: Text, size: Size = 10, startup: Span = 2s) {
+  for hour in 0..=10 { _ = touch(edit planner, key, 1h * hour, size, startup) }
 }
 
 test "the default settings are those in README.md" {
@@ -237,6 +237,17 @@ test "a cold use unloads what saves the least, and no more than it needs" {
   expect touch(edit planner, "new", 3s, 50) == [:unload("quick"), :unload("middling"), :load("new")]
 }
 
+test "a resource is spared if there's room for it once a larger one has gone" {
+  var planner = Planner<Text>.new(100)
+  for seconds in 1..=10 { _ = touch(edit planner, "{seconds}", 0s, 4, 1s * seconds) }
+  _ = touch(edit planner, "large", 0s, 60, 30s)
+  (size, small_count, space) = each((50, 0, 90), (70, 3, 98), (120, 10, 120))
+  (_, actions) = planner.begin_use("new", size, 1s, at(1m))
+  small = List.filled_by(small_count, index => Move<Text>.unload("{index + 1}"))
+  expect moves(actions) == small + [:unload("large"), :load("new")]
+  expect planner.space_used() == space
+}
+
 test "of two that save the same, the one used longer ago goes first" {
   var planner = Planner<Text>.new(20)
   for key in ["a", "b", "a"] { _ = touch(edit planner, key, 0s) }
@@ -278,6 +289,25 @@ test "a preload displaces others only if it saves more than all of them" {
   for key in ["b", "c"] { _ = touch(edit planner, key, 10h + 50m, 5, startup) }
   expect moves(planner.advance(at(10h + 55m)))
     == if startup == 1.8s { [:unload("b"), :unload("c"), :preload("a")] } else { [] }
+}
+
+test "a preload doesn't have to beat what's spared" {
+  var planner = Planner<Text>.new(100)
+  train_hourly(edit planner, "a", 60, 20s)  // It saves 18.2s.
+  _ = wait_until(edit planner, 10h + 50m)
+  _ = touch(edit planner, "b", 10h + 50m, 10, 18s)  // This saves 9s.
+  _ = touch(edit planner, "c", 10h + 50m, 90, 20s)  // This saves 10s.
+  due = 10h + 52m + 4s
+  expect wait_until(edit planner, 11h - 1s) == [(due, :unload("c")), (due, :preload("a"))]
+  expect planner.begin_use("a", 60, 20s, at(11h)).0.start == :warm
+}
+
+test "a preload looks past small resources that together save more than it does" {
+  var planner = Planner<Text>.new(100)
+  train_hourly(edit planner, "a", 60, 20s)
+  for key in ["b", "c", "d"] { _ = touch(edit planner, key, 10h + 50m, 10, 18s) }
+  _ = touch(edit planner, "large", 10h + 50m, 70, 20s)
+  expect moves(planner.advance(at(10h + 55m))) == [:unload("large"), :preload("a")]
 }
 
 // Gives "model" ten gaps of ten minutes and a startup time of three, and unloads it. Its next use
