@@ -82,6 +82,11 @@ fn Model.ranked(self, now: MonotonicTime, passes: fn(Item) -> Bool) -> List<Name
 fn Model.victims(self, now: MonotonicTime, size: Int) -> List<Name> {
   var keys = @ranked(now, item => item.is_loaded and item.size > 0)
   while keys.size > 0 and @fits_without(keys[..keys.size - 1], size) { _ = keys.pop() }
+  for key in keys.reversed() {
+    others = keys.filter(other => other != key)
+    if @fits_without(others, size) { keys = others }
+  }
+
   keys
 }
 
