@@ -6,9 +6,6 @@
   several small ones that together save more. A preload does have to beat the total of all that it
   displaces. With a full budget of 100, a use of size 10 unloads ten of size 1 that save 25s in all,
   and keeps one of size 90 that saves 3s.
-- **Should a resource be spared if a later unload makes room enough?** By rule 6 it isn't. With a
-  full budget of 100, a use of size 50 unloads ten of size 4 and then one of size 60, though the ten
-  could have stayed. Sparing them would save more, but rule 6 would need an exception.
 - **Should a displaced preload be loaded again?** It isn't. But a daily key is preloaded about three
   hours early, and one brief use that needs its room then makes it cold, even if the room is free
   again for hours. It could be tried again like a preload that finds no room.
@@ -29,8 +26,11 @@
 4. Each of my uses is counted exactly once, as warm, still loading or cold.
 5. If I do what I'm told, I hold just what the planner thinks I hold, however late or often I report
    a load that was lost. I'm never told to load what I have, or to unload what I don't.
-6. When space is short, what's expected to save me the least startup time goes first.
+6. When space is short, what's expected to save me the least startup time goes first. A lower
+   resource stays only if it fits in the room that's left.
 7. A learned plan never expires sooner than the default policy would.
+8. Each time that room is made, no resource is unloaded that would still fit in the room that's
+   left.
 
 ## Other rules
 - A time that's earlier than one already given counts as that later time.
@@ -55,6 +55,8 @@
   that gap saves. A preload is judged as a load that begins now. The default policy ignores this.
 - Of two keys that save the same, the one whose latest use began earlier ranks lower.
 - A resource of size 0 is never unloaded to make room.
+- A call makes room once for any excess, and then once for each preload. A resource that went for
+  one of those isn't spared by a later one.
 - Nothing is unloaded for a preload that still wouldn't fit.
 - A preload that finds no room is tried up to eight times in all, spread evenly over its window.
 - An idle period has at most one preload, even if the resource is then displaced or lost.

@@ -12,7 +12,7 @@ import ./src/history { History }
 import ./src/keyed_queue { KeyedQueue, has_no_repeats }
 import ./src/planning
 import ./src/pool { Pool }
-import ./src/ranking { Ranking, rank_at, total_saving }
+import ./src/ranking { Ranking, total_saving, total_size }
 
 pub type Span = histogram.Span          // A Duration that isn't negative.
 pub type Capacity = histogram.Capacity  // A u32 that's at least 1.
@@ -82,7 +82,11 @@ pub type Planner<K: Key + Copy + Owned> {
     @caller.reports.get(key) == Report { size: known.size, startup: known.startup }
   }
   claim every key: K {
-    if @pool.resource(key) is some(resource) { @histories.get(key)?.ready_at == resource.ready_at }
+    if @pool.resource(key) is some(resource) {
+      @histories.get(key) is some(known)
+        and known.ready_at == resource.ready_at
+        and known.size == resource.size
+    }
   }
   // Every unload comes from one of these two, and neither ever holds a key that's in use.
   claim every key: K {
@@ -106,6 +110,9 @@ pub type Planner<K: Key + Copy + Owned> {
   // A lost resource may be one that's in use. report_lost claims that it leaves all the others
   // alone.
   claim every method except [report_lost] { @pool.keeps_those_in_use(old @pool) }
+
+// Which resources go for space is judged in make_room, so nothing may go round it.
+claim never uses Planner.unload except [Planner.run_timer, Planner.make_room, Planner.forget]
 
 // The budget is in the same unit as the sizes that you report, such as bytes or connections.
 pub fn Planner.new(budget: Size, settings: Settings = Settings {}) -> Planner<K> {
@@ -345,6 +352,7 @@ fn Planner.run_timers(edit self, edit actions: List<Action<K>>) -> List<K> {
 fn Planner.run_timer(edit self, key: K, edit actions: List<Action<K>>) -> Bool {
   proved require not @pool.is_in_use(key)
   claim if result { @is_awaited(key) }
+  claim Planner.unload(cause: :space) never called
   claim @pool.differs_only_at(key, old @pool)
   claim every other: K {
     other == key or identical(@histories.get(other), (old @histories).get(other))
@@ -376,6 +384,7 @@ fn Planner.run_timer(edit self, key: K, edit actions: List<Action<K>>) -> Bool {
 
 // Unloads idle resources until the rest fit the budget, or until only those in use are left.
 fn Planner.shed_excess(edit self, edit actions: List<Action<K>>) {
+  claim @keeps_what_fits(old self)
   claim every key: K {
     if @is_loaded(key) { (old self).is_loaded(key) }
   }
@@ -386,7 +395,7 @@ fn Planner.shed_excess(edit self, edit actions: List<Action<K>>) {
   excess = @pool.space_used - @budget
   if excess <= 0 { return }
   lowest = @ranking.lowest(@histories, @now, excess)
-  @make_room(lowest.keys, edit actions)
+  @make_room(@ranking.without_spared(lowest, @histories, @now, excess), excess, edit actions)
 }
 
 // The best goes first, so that no preload displaces another from the same call.
@@ -417,6 +426,7 @@ fn Planner.try_preload(edit self, key: K, saving: Duration, edit actions: List<A
   // exception is one that would outlast the clock, since that counts as ready when the clock ends.
   proved require saving <= @histories[key].time_left(@now)
     or @now + @histories[key].startup == MonotonicTime.distant_future()
+  claim @keeps_what_fits(old self)
   claim @gives_up_less_than(saving, old actions, actions)
   claim every other: K {
     if other != key and @is_loaded(other) { (old self).is_loaded(other) }
@@ -441,6 +451,8 @@ fn Planner.try_preload(edit self, key: K, saving: Duration, edit actions: List<A
 
 // Frees space for a preload, if the resources that would go are together expected to save less.
 fn Planner.displace(edit self, space: i128, saving: Duration, edit actions: List<Action<K>>) {
+  claim @needed_each_unload(space, old self)
+  claim @pool.space_used <= old @pool.space_used - space or identical(@pool, old @pool)
   claim @gives_up_less_than(saving, old actions, actions)
   claim every key: K {
     if @is_loaded(key) { (old self).is_loaded(key) }
@@ -451,13 +463,18 @@ fn Planner.displace(edit self, space: i128, saving: Duration, edit actions: List
 
   if space <= 0 { return }
   lowest = @ranking.lowest(@histories, @now, space, saving)
-  if lowest.space < space or lowest.saving >= saving { return }
-  @make_room(lowest.keys, edit actions)
+  if lowest.space < space { return }
+  keys = @ranking.without_spared(lowest, @histories, @now, space)
+  if ranking.save_less_than(keys, @histories, @now, saving) {
+    @make_room(keys, space, edit actions)
+  }
 }
 
-// Unloads keys that were taken from the bottom of the ranking.
-fn Planner.make_room(edit self, keys: [K], edit actions: List<Action<K>>) {
-  proved require @ranking.starts_with(keys, @histories, @now)
+// Unloads the keys that were chosen to free this much space.
+fn Planner.make_room(edit self, keys: [K], space: i128, edit actions: List<Action<K>>) {
+  proved require @ranking.have_to_go(keys, @histories, @now, space)
+  claim @needed_each_unload(space, old self)
+  claim @pool.space_used == old @pool.space_used - total_size(keys, @histories)
   claim unloaded(actions) == unloaded(old actions) + keys
   claim every key: K {
     @is_loaded(key) == ((old self).is_loaded(key) and not keys.has(key))
@@ -467,6 +484,7 @@ fn Planner.make_room(edit self, keys: [K], edit actions: List<Action<K>>) {
   claim stays_in_step(old @caller, old actions, @caller, actions)
 
   for at, key in keys {
+    invariant @pool.space_used == old @pool.space_used - total_size(keys[..at], @histories)
     invariant unloaded(actions) == unloaded(old actions) + keys[..at]
     invariant every other: K {
       @pool.resource(other)
@@ -510,15 +528,30 @@ spec fn Planner.is_safe(self, actions: [Action<K>]) -> Bool {
   }
 }
 
-// What's unloaded for space ranks no higher than anything else that could go in its place.
 spec fn Planner.has_cause(self, key: K, cause: Cause) -> Bool {
   known = @histories.get(key) else return cause == :request
   match cause {
     :plan => known.stage_at(@now) is :paused(_) | :expired
-    :space => @pool.is_spare(key) and every other, rival in @histories {
-      if @pool.is_spare(other) { rank_at(known, @now) <= rank_at(rival, @now) }
-    }
+    :space => @pool.is_spare(key)
     :request => true
+  }
+}
+
+// Nothing that was unloaded since then would fit in the room that's now left.
+spec fn Planner.keeps_what_fits(self, earlier: Planner<K>) -> Bool {
+  every key: K {
+    if earlier.pool.resource(key) is some(resource) and not @is_loaded(key) {
+      @pool.space_used + resource.size > @budget
+    }
+  }
+}
+
+// Without any one of the unloads since then, less than this much space would have been freed.
+spec fn Planner.needed_each_unload(self, space: Int, earlier: Planner<K>) -> Bool {
+  every key: K {
+    if earlier.pool.resource(key) is some(resource) and not @is_loaded(key) {
+      earlier.pool.space_used - @pool.space_used - resource.size < space
+    }
   }
 }
 

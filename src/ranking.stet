@@ -20,8 +20,8 @@ pub type Ranking<K: Key + Copy + Owned> {
   reviews: KeyedQueue<K, MonotonicTime>,
 }
 
-// The lowest-ranked keys, with the space that they hold and the total that they'd save.
-pub data Lowest<K> { keys: List<K>, space: i128, saving: Duration }
+// The lowest-ranked keys, with the space that they hold.
+pub data Lowest<K: Key + Copy + Owned> { keys: List<K>, space: i128 }
 
 pub fn Ranking.new() -> Ranking<K> {
   claim every key: K { not result.has(key) }
@@ -45,8 +45,8 @@ pub fn Ranking.remove(edit self, key: K) {
   @reviews.remove(key)
 }
 
-// Takes keys from the bottom until they hold enough space, their savings reach the limit, or there
-// are no more. They stay in the ranking.
+// Takes keys from the bottom until they hold enough space, the next one's saving reaches the limit,
+// or there are no more. They stay in the ranking.
 pub fn Ranking.lowest(
   edit self,
   histories: Map<K, History>,
@@ -58,24 +58,83 @@ pub fn Ranking.lowest(
   claim @is_fresh(histories, now)
   claim every key: K { @has(key) == (old self).has(key) }
   claim @starts_with(result.keys, histories, now)
-  claim result.saving.micros() == min(total_saving(result.keys, histories, now), 1 << 60)
+  claim result.space == total_size(result.keys, histories)
 
   @refresh(histories, now)
-  var space: i128 = 0, saving = 0s
+  var space: i128 = 0
   spec var taken: [K] = []
   keys = @ranks.first_keys((key, rank) => {
-    invariant saving.micros() == min(total_saving(taken, histories, now), 1 << 60)
+    invariant space == total_size(taken, histories)
 
-    if space >= space_needed or (saving_limit is some(limit) and saving >= limit) { return false }
+    if space >= space_needed or (saving_limit is some(limit) and rank.0 >= limit) { return false }
     space += histories[key].size
-    saving += rank.0
     spec taken = taken + [key]
     true
   })
 
   prove keys == taken
   proof keyed_queue.front_is_lowest(@ranks, keys)
-  Lowest { keys, space, saving }
+  Lowest { keys, space }
+}
+
+// Goes through the lowest keys from the top down, and spares each one whose space isn't needed.
+// Returns the rest, lowest first.
+pub fn Ranking.without_spared(
+  self,
+  lowest: Lowest<K>,
+  histories: Map<K, History>,
+  now: MonotonicTime,
+  space_needed: i128,
+) -> List<K> {
+  proved require @starts_with(lowest.keys, histories, now)
+  proved require lowest.space == total_size(lowest.keys, histories)
+  claim @have_to_go(result, histories, now, space_needed)
+  claim total_size(result, histories) >= min(lowest.space, space_needed)
+
+  var keys = List<K>(), space = lowest.space
+  spec var going: [K] = []
+  for at, key in reverse lowest.keys {
+    invariant going == keys.reversed()
+    invariant space == total_size(lowest.keys[..at], histories) + total_size(going, histories)
+    invariant space >= space_needed or going == lowest.keys[at..]
+    invariant every other in going { lowest.keys[at..].has(other) }
+    invariant every other in going { space - size_of(other, histories) < space_needed }
+    invariant @are_in_order(going, histories, now)
+    invariant @lower_ones_fall_short(going, histories, now, space_needed)
+
+    size = histories[key].size
+    if space - size >= space_needed {
+      space -= size
+    } else {
+      proof holds_no_more(@keys_below(key, histories, now), lowest.keys[..at], histories)
+      keys.push(key)
+      spec going = [key] + going
+    }
+  }
+
+  keys.reverse()
+  prove keys == going
+  keys
+}
+
+// Whether these keys are together expected to save less than the limit.
+pub fn save_less_than<K: Key + Copy + Owned>(
+  keys: [K],
+  histories: Map<K, History>,
+  now: MonotonicTime,
+  limit: Duration,
+) -> Bool {
+  claim if result { total_saving(keys, histories, now) < limit.micros() }
+
+  var saving = 0s
+  for at, key in keys {
+    invariant saving.micros() == total_saving(keys[..at], histories, now) and saving >= 0s
+
+    saving += histories[key].expected_saving(now)
+    if saving >= limit { return false }
+  }
+
+  saving < limit
 }
 
 fn Ranking.refresh(edit self, histories: Map<K, History>, now: MonotonicTime) {
@@ -115,6 +174,77 @@ pub spec fn total_saving<K: Key + Copy + Owned>(
   now: MonotonicTime,
 ) -> Int {
   keys.sum(key => if histories.get(key) is some(known) { known.saving_at(now).micros() } else { 0 })
+}
+
+pub spec fn total_size<K: Key + Copy + Owned>(keys: [K], histories: Map<K, History>) -> Int {
+  keys.sum(key => size_of(key, histories))
+}
+
+spec fn size_of<K: Key + Copy + Owned>(key: K, histories: Map<K, History>) -> Int {
+  histories.get(key)?.size else 0
+}
+
+// These are the keys to unload for this much space, lowest first. None would fit in the room that's
+// left, and a lower key stays only if there's room for it.
+pub spec fn Ranking.have_to_go(
+  self,
+  keys: [K],
+  histories: Map<K, History>,
+  now: MonotonicTime,
+  space_needed: Int,
+) -> Bool {
+  room_left = total_size(keys, histories) - space_needed
+  @are_in_order(keys, histories, now)
+    and @lower_ones_fall_short(keys, histories, now, space_needed)
+    and (room_left >= 0 or @starts_with(keys, histories, now))
+    and every key in keys { size_of(key, histories) > room_left }
+}
+
+spec fn Ranking.are_in_order(
+  self,
+  keys: [K],
+  histories: Map<K, History>,
+  now: MonotonicTime,
+) -> Bool {
+  keyed_queue.has_no_repeats(keys)
+    and (every key in keys { @has(key) and histories.has(key) })
+    and every later in 0..keys.size {
+      every earlier in 0..later { not is_below(keys[later], keys[earlier], histories, now) }
+    }
+}
+
+// No key could stay even if every key below it went.
+spec fn Ranking.lower_ones_fall_short(
+  self,
+  keys: [K],
+  histories: Map<K, History>,
+  now: MonotonicTime,
+  space_needed: Int,
+) -> Bool {
+  every at, key in keys {
+    total_size(@keys_below(key, histories, now), histories) + total_size(keys[at + 1..], histories)
+      < space_needed
+  }
+}
+
+spec fn Ranking.keys_below(self, key: K, histories: Map<K, History>, now: MonotonicTime) -> [K] {
+  opaque
+
+  claim keyed_queue.has_no_repeats(result)
+  claim every other in result { @has(other) and is_below(other, key, histories, now) }
+
+  histories.keys().filter(other => @has(other) and is_below(other, key, histories, now))
+}
+
+spec fn is_below<K: Key + Copy + Owned>(
+  key: K,
+  other: K,
+  histories: Map<K, History>,
+  now: MonotonicTime,
+) -> Bool {
+  histories.get(key) is some(known)
+    and histories.get(other) is some(rival)
+    and rank_at(known, now) < rank_at(rival, now)
 }
 
 // These are different keys of the ranking, and each is the lowest of those that don't come before
@@ -158,5 +288,15 @@ pub spec fn Ranking.differs_only_at(self, key: K, earlier: Ranking<K>) -> Bool {
     other == key
       or (@ranks.priority(other) == earlier.ranks.priority(other)
         and @reviews.priority(other) == earlier.reviews.priority(other))
+  }
+}
+
+proof fn holds_no_more<K: Key + Copy + Owned>(part: [K], whole: [K], histories: Map<K, History>) {
+  require keyed_queue.has_no_repeats(part) and every key in part { whole.has(key) }
+  claim total_size(part, histories) <= total_size(whole, histories)
+  decreases part.size
+
+  if part.last() is some(last) and whole.find(last) is some(at) {
+    holds_no_more(part[..part.size - 1], whole.without(at), histories)
   }
 }
