@@ -368,13 +368,67 @@ test "of two preloads that save the same, the one used more recently gets the ro
   expect moves(planner.advance(at(10h + 55m))) == [:preload("second")]
 }
 
-test "a preload that's unloaded to make room isn't loaded again" {
+// Trains "a" with a size of 60, and returns its preload, at about 10:52:05.
+fn preload_hourly(edit planner: Planner<Text>) -> Load<Text> {
+  train_hourly(edit planner, "a", 60, 20s)
+  _ = wait_until(edit planner, 10h + 50m)
+  actions = planner.advance(planner.next_wake() else panic("nothing is planned"))
+  [:preload(load)] = actions else panic("no preload")
+  load
+}
+
+test "a preload that's unloaded to make room is tried again one interval later" {
+  var planner = Planner<Text>.new(100)
+  first = preload_hourly(edit planner)
+  (brief, actions) = planner.begin_use("b", 60, 1s, at(10h + 53m))
+  expect actions == [:unload(first), :load(brief.load)]
+  expect planner.end_use(brief, at(10h + 53m + 10s)) == []
+
+  // A report of a load that has already been unloaded makes no difference.
+  if each(false, true) { planner.report_lost(first) }
+  due = 10h + 54m + 53s
+  expect wait_until(edit planner, 11h) == [(due, :unload("b")), (due, :preload("a"))]
+  (use, _) = planner.begin_use("a", 60, 20s, at(11h))
+  expect use.start == :warm and use.load.id != first.id
+}
+
+test "a displaced preload isn't loaded again if there's no room until its window has ended" {
+  var planner = Planner<Text>.new(100, Settings { default_keep_alive: each(10m, 2h) })
+  _ = preload_hourly(edit planner)
+  (long, _) = planner.begin_use("b", 60, 1s, at(10h + 53m))
+  expect wait_until(edit planner, 11h + 13m) == []
+  expect planner.end_use(long, at(11h + 13m)) == []
+  expect wait_until(edit planner, 100h).map(done => done.1) == [:unload("b")]
+}
+
+test "a preload that's always displaced is made eight times in all" {
+  var planner = Planner<Text>.new(100, Settings { default_keep_alive: each(10m, 2h) })
+  train_hourly(edit planner, "a")
+  var count = 0
+  while planner.next_wake() is some(wake) and wake < at(20h) {
+    if moves(planner.advance(wake)).has(:preload("a")) {
+      count += 1
+      _ = touch(edit planner, "b", wake - at(0s), 100, 0s)
+    }
+  }
+
+  expect count == 8
+}
+
+test "a resource that missed its pause is also tried again if it's displaced in its window" {
   var planner = Planner<Text>.new(10)
   train_hourly(edit planner, "a")
-  _ = planner.advance(at(10h + 1m))
-  expect moves(planner.advance(at(10h + 55m))) == [:preload("a")]
   expect touch(edit planner, "b", 10h + 56m, 10, 0s) == [:unload("a"), :load("b")]
-  expect moves(planner.advance(at(11h + 6m))) == [:unload("b")]
+  expect wait_until(edit planner, 11h).map(done => done.1) == [:unload("b"), :preload("a")]
+}
+
+test "a preload that's reported lost isn't made again" {
+  var planner = Planner<Text>.new(100)
+  load = preload_hourly(edit planner)
+  expect planner.advance(at(10h + 53m)) == []
+  planner.report_lost(load)
+  expect wait_until(edit planner, 11h) == []
+  expect planner.begin_use("a", 60, 20s, at(11h)).0.start == :cold
 }
 
 test "after a failed load, the next use is cold and loads again" {
