@@ -54,6 +54,14 @@ fn Item.is_unwanted(self, now: MonotonicTime) -> Bool {
     or (@plan.pause is some(pause) and pause.unload_after <= idle < pause.preload_after)
 }
 
+// Counts a try that found no room, unless the pause isn't over yet.
+fn Item.miss_try(edit self, now: MonotonicTime) {
+  idle = now - @idle_since
+  if @plan.pause is some(pause) and idle >= pause.preload_after {
+    @next_try = idle + (@window_end - pause.preload_after) / 8 + 1us
+  }
+}
+
 // Each time in an idle period at which something may have to be done.
 fn Item.wakes(self, forget_after: Duration) -> List<MonotonicTime> {
   var times: List<Duration> = [@plan.expire_after, max(@plan.expire_after, forget_after)]
@@ -97,6 +105,11 @@ fn Model.fits_without(self, keys: [Name], size: Int) -> Bool {
 fn Model.unload(edit self, keys: [Name]) -> List<Move<Name>> {
   for key in keys { @items[key].is_loaded = false }
   keys.map(key => Move<Name>.unload(key))
+}
+
+fn Model.displace(edit self, keys: [Name], now: MonotonicTime) -> List<Move<Name>> {
+  for key in keys { @items[key].miss_try(now) }
+  @unload(keys)
 }
 
 fn Model.begin(
@@ -157,7 +170,7 @@ fn Model.advance(edit self, now: MonotonicTime) -> List<Move<Name>> {
   )
   wanted = due.filter(key => not @items[key].is_loaded)
   for key in due { @items[key].next_try = none }
-  actions += @unload(@victims(now, 0))
+  actions += @displace(@victims(now, 0), now)
   for key in reverse wanted { actions += @try_preload(key, now) }
   actions
 }
@@ -171,11 +184,10 @@ fn Model.try_preload(edit self, key: Name, now: MonotonicTime) -> List<Move<Name
     @displaced_count += victims.size
     @items[key].is_loaded = true
     @items[key].ready_at = now + item.startup
-    return @unload(victims) + [:preload(key)]
+    return @displace(victims, now) + [:preload(key)]
   }
 
-  pause = item.plan.pause else panic("a preload ends a pause")
-  @items[key].next_try = now - item.idle_since + (item.window_end - pause.preload_after) / 8 + 1us
+  @items[key].miss_try(now)
   []
 }
 
