@@ -6,9 +6,6 @@
   several small ones that together save more. A preload does have to beat the total of all that it
   displaces. With a full budget of 100, a use of size 10 unloads ten of size 1 that save 25s in all,
   and keeps one of size 90 that saves 3s.
-- **Should a displaced preload be loaded again?** It isn't. But a daily key is preloaded about three
-  hours early, and one brief use that needs its room then makes it cold, even if the room is free
-  again for hours. It could be tried again like a preload that finds no room.
 - **May a use go over the budget?** SPEC.md only limits preloading, and a use is reported and not
   requested. So a use is never refused, and resources in use can exceed the budget by any amount.
 - **When is a load finished?** SPEC.md has the user report a startup time, and not the end of a
@@ -59,4 +56,7 @@
   one of those isn't spared by a later one.
 - Nothing is unloaded for a preload that still wouldn't fit.
 - A preload that finds no room is tried up to eight times in all, spread evenly over its window.
-- An idle period has at most one preload, even if the resource is then displaced or lost.
+- An unload for space during the window counts as such a try, so the next is an eighth of the window
+  later. No try comes after the window has ended.
+- A resource that's lost during its window isn't preloaded again in that idle period. One that's
+  lost before its preload has been tried still gets it.

@@ -366,7 +366,7 @@ fn Planner.run_timer(edit self, key: K, edit actions: List<Action<K>>) -> Bool {
       @histories[key].ready_at = @now + @histories[key].startup
       return true
     }
-    // The timer stays if the resource is unloaded to make room, so it isn't loaded again.
+    // The timer stays if the resource is lost, so one that's lost in its window isn't loaded again.
     :kept(until) | :awaited(until) => @timers.set(key, until)
     :paused(until) => {
       @unload(key, :plan, edit actions)
@@ -470,7 +470,8 @@ fn Planner.displace(edit self, space: i128, saving: Duration, edit actions: List
   }
 }
 
-// Unloads the keys that were chosen to free this much space.
+// Unloads the keys that were chosen to free this much space. For one that's in its preload window,
+// that counts as a try that found no room.
 fn Planner.make_room(edit self, keys: [K], space: i128, edit actions: List<Action<K>>) {
   proved require @ranking.have_to_go(keys, @histories, @now, space)
   claim @needed_each_unload(space, old self)
@@ -492,6 +493,8 @@ fn Planner.make_room(edit self, keys: [K], space: i128, edit actions: List<Actio
     }
 
     @unload(key, :space, edit actions)
+    known = @histories[key]
+    if known.is_in_preload_window(@now) { @timers.set(key, known.next_try(@now)) }
   }
 }
 

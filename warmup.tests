@@ -409,6 +409,9 @@ test "a preload that's always displaced is made eight times in all" {
     if moves(planner.advance(wake)).has(:preload("a")) {
       count += 1
       _ = touch(edit planner, "b", wake - at(0s), 100, 0s)
+
+      // The last tries come after every recorded gap, so they save too little to displace anything.
+      _ = planner.forget("b")
     }
   }
 

@@ -13,6 +13,6 @@ test "learning makes far fewer calls cold, with less time loaded" {
 
                 warm  loading  cold  hours loaded
     keep-alive   365        0  1356           228
-    learned     1353        0   368           203
+    learned     1371        1   349           204
     """
 }
