@@ -1,20 +1,7 @@
 # Notes
 
 ## Open questions
-- **Should the ranking allow for size?** SPEC.md ranks keys by expected startup time saved, so
-  that's what is done, and it isn't divided by size. One large resource can therefore outrank
-  several small ones that together save more. A preload does have to beat the total of all that it
-  displaces. With a full budget of 100, a use of size 10 unloads ten of size 1 that save 25s in all,
-  and keeps one of size 90 that saves 3s.
-- **May a use go over the budget?** SPEC.md only limits preloading, and a use is reported and not
-  requested. So a use is never refused, and resources in use can exceed the budget by any amount.
-- **When is a load finished?** SPEC.md has the user report a startup time, and not the end of a
-  load. So a resource counts as still loading until its startup time has passed, and one that's
-  slower than was reported counts as warm too soon.
-- **May the package use `Random`?** Two planners that get the same calls are otherwise identical, so
-  neither could tell its own `Use` from the other's, and rule 1 could be broken. So each `Use` has a
-  random token, and a program has to grant `may use Random`. The other way would be to have callers
-  give each planner a name of its own, which changes `new`, and misses a planner that's copied.
+There are none.
 
 ## What must always hold
 1. A resource that I'm using is never unloaded.
@@ -30,6 +17,12 @@
    left.
 
 ## Other rules
+- The ranking isn't divided by size, so one large resource can outrank several small ones that
+  together save more.
+- A use is never refused, so resources in use can exceed the budget by any amount.
+- A load ends when its startup time has passed, so one that's slower than was reported counts as
+  warm too soon.
+- `Random` may be used for tokens, so long as no decision depends on it.
 - A time that's earlier than one already given counts as that later time.
 - Nothing happens between calls. A use that arrives while an unload is overdue is warm, and a late
   call skips a pause or a preload that it has missed.
