@@ -127,9 +127,7 @@ pub fn save_less_than<K: Key + Copy + Owned>(
   claim if result { total_saving(keys, histories, now) < limit.micros() }
 
   var saving = 0s
-  for at, key in keys {
-    invariant saving.micros() == total_saving(keys[..at], histories, now) and saving >= 0s
-
+  for key in keys {
     saving += histories[key].expected_saving(now)
     if saving >= limit { return false }
   }
