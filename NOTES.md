@@ -15,6 +15,10 @@ There are none.
 7. A learned plan never expires sooner than the default policy would.
 8. Each time that room is made, no resource is unloaded that would still fit in the room that's
    left.
+9. With the same settings and the true age, an idle key that's restored has the gaps and plan that
+   it had, and later uses teach it just what they would have with no restart.
+10. Each of these rules also holds for a restored planner, under its own budget and settings.
+11. A save is restored or refused as a whole, and nothing in one can cause a panic.
 
 ## Other rules
 - The ranking isn't divided by size, so one large resource can outrank several small ones that
@@ -30,6 +34,7 @@ There are none.
   original's.
 - Loads and preloads are numbered from 0, across all keys. A report of another planner's load
   changes nothing. A planner and its copy give the same identities until one of them begins a use.
+  A restored planner numbers its loads and uses from 0 again, and shares no identity with another.
 - A key's first use records no gap, and nor does a use that overlaps another.
 - A key's size and startup time are those of its latest use. A load that's under way keeps the ready
   time that it began with.
@@ -53,3 +58,17 @@ There are none.
   later. No try comes after the window has ended.
 - A resource that's lost during its window isn't preloaded again in that idle period. One that's
   lost before its preload has been tried still gets it.
+- Saving changes nothing, not even the latest time. A key in use is saved as if its uses had just
+  ended. The same calls give the same bytes.
+- A save has every key that the planner still knows, even one that's overdue to be forgotten.
+  Restoring leaves a key out if, under the new settings, it has expired and reached `forget_after`.
+- A restored key has been idle for its saved idle time plus the age, even if that's longer than the
+  new clock has run. A negative age counts as zero.
+- Restored keys keep their order of latest uses, and any use after the restore is later than those.
+- A restored key in its preload window is due at once, whatever was tried or lost before the save.
+  One whose plan has no pause has no preload, so it isn't loaded until it's used.
+- A restored key has the same wakes as one whose resource was lost, so a wake may bring no actions.
+- A save's checksum is tested before its version, so a changed version byte counts as damage.
+- A save with a bad or repeated key is refused even if that key would have been left out.
+- A save doesn't name its type of key. It's accepted by any planner that can read all of its keys.
+- Every later release has to read the saves of this one.
