@@ -195,7 +195,7 @@ pub fn Planner.end_use(edit self, use: Use<K>, now: MonotonicTime) -> List<Actio
   @pool.end_use(use)
   if not @pool.is_in_use(use.key) {
     edit known = @histories[use.key]
-    known.idle_since = @now
+    known.set_idle(0s, @now)
 
     // There's nothing to do until the first stage ends, unless the plan skips that stage.
     @timers.set(use.key, if known.stage_at(@now) is :kept(until) { until } else { @now })
@@ -308,9 +308,7 @@ fn Planner.record_use(edit self, key: K, size: Size, startup: Span) -> Use<K> {
   @ranking.remove(key)
   ends_gap = @histories.has(key) and not @pool.is_in_use(key)
   edit known = @histories.get_or_insert_by(key, () => History.new(@settings, @now))
-  if ends_gap {
-    known.gaps.record(@now - known.idle_since, @settings.max_gaps)
-  }
+  if ends_gap { known.gaps.record(known.idle_at(@now), @settings.max_gaps) }
 
   known.latest_use = @pool.use_count
   known.size = size
@@ -374,7 +372,7 @@ fn Planner.run_timer(edit self, key: K, edit actions: List<Action<K>>) -> Bool {
     }
     :expired => {
       @unload(key, :plan, edit actions)
-      forget_at = @histories[key].idle_since + @settings.forget_after
+      forget_at = @histories[key].time_at(@settings.forget_after)
       if @now < forget_at { @timers.set(key, forget_at) } else { @drop_history(key) }
     }
   }

@@ -6,6 +6,8 @@ import ./planning { Plan, Schedule, Settings }
 // A preload that finds no room is tried this many times, spread over its window.
 const preload_tries = 8
 
+const clock_start = MonotonicTime.distant_past()
+
 pub data History {
   gaps: Histogram,
   plan: Plan,
@@ -15,8 +17,9 @@ pub data History {
   latest_use: Size,
   size: Size,
   startup: Span,
-  // When its last use ended. This means nothing while the key is in use.
-  idle_since: MonotonicTime,
+  // When its last use ended, measured from `clock_start`. It's negative if that's earlier than any
+  // time that the clock can show. This means nothing while the key is in use.
+  idle_since: Duration,
   // When its load finishes, or would if the preload that's due began now.
   ready_at: MonotonicTime,
 }
@@ -35,19 +38,31 @@ pub fn History.new(settings: Settings, now: MonotonicTime) -> History {
     latest_use: 0,
     size: 0,
     startup: 0s,
-    idle_since: now,
+    idle_since: now - clock_start,
     ready_at: now,
   }
 }
 
-pub fn History.expiry(self) -> MonotonicTime { @idle_since + @plan.expire_after }
+pub fn History.set_idle(edit self, idle: Span, now: MonotonicTime) {
+  claim @idle_at(now) == idle
+
+  @idle_since = now - clock_start - idle
+}
+
+// How long it has been idle at this time.
+pub fn History.idle_at(self, now: MonotonicTime) -> Duration { now - clock_start - @idle_since }
+
+// When it has been idle for this long, or the clock's start if that's later.
+pub fn History.time_at(self, idle: Duration) -> MonotonicTime { clock_start + (@idle_since + idle) }
+
+pub fn History.expiry(self) -> MonotonicTime { @time_at(@plan.expire_after) }
 
 pub fn History.stage_at(self, now: MonotonicTime) -> Stage {
   expiry = @expiry()
   if now >= expiry { return :expired }
   pause = @plan.pause else return :kept(expiry)
-  unload_at = @idle_since + pause.unload_after
-  preload_at = @idle_since + pause.preload_after
+  unload_at = @time_at(pause.unload_after)
+  preload_at = @time_at(pause.preload_after)
   if now < unload_at {
     :kept(unload_at)
   } else if now < preload_at {
@@ -58,7 +73,7 @@ pub fn History.stage_at(self, now: MonotonicTime) -> Stage {
 }
 
 pub fn History.is_in_preload_window(self, now: MonotonicTime) -> Bool {
-  @stage_at(now) is :awaited(_) and now < @idle_since + @window_end
+  @stage_at(now) is :awaited(_) and now < @time_at(@window_end)
 }
 
 // When to try again after a preload has found no room. After the last try, it's the expiry.
@@ -85,8 +100,8 @@ pub fn History.expected_saving(self, now: MonotonicTime) -> Duration {
 
 // What a use in this bin is spared, which is as much of the load as is done by the bin's end.
 fn History.saved_in(self, bin: Bin, unload_at: MonotonicTime) -> Duration {
-  if @idle_since + bin.start() >= unload_at { return 0s }
-  wait = max(@ready_at - (@idle_since + bin.end()), 0s)
+  if @time_at(bin.start()) >= unload_at { return 0s }
+  wait = max(@ready_at - @time_at(bin.end()), 0s)
   max(@startup - wait, 0s)
 }
 
@@ -107,7 +122,7 @@ pub fn History.next_review(self, now: MonotonicTime) -> MonotonicTime? {
   stage_end = min(until, @expiry())
   if @plan.policy == :default { return stage_end }
   bin = @bins_ahead(now).first() else return stage_end
-  min(@idle_since + bin.end(), stage_end)
+  min(@time_at(bin.end()), stage_end)
 }
 
 // The bins in which the current gap could still end.
@@ -115,8 +130,8 @@ fn History.bins_ahead(self, now: MonotonicTime) -> [Bin] {
   claim result == @possible_at(now)
 
   proof histogram.bins_end_in_order(@gaps)
-  passed = @gaps.bins.partition_point(bin => @idle_since + bin.end() <= now)
-  prove @gaps.bins[..passed].filter(bin => now < @idle_since + bin.end()) == []
+  passed = @gaps.bins.partition_point(bin => @time_at(bin.end()) <= now)
+  prove @gaps.bins[..passed].filter(bin => now < @time_at(bin.end())) == []
   @gaps.bins[passed..]
 }
 
@@ -141,20 +156,20 @@ spec fn History.mean_saved(self, bins: [Bin], unload_at: MonotonicTime) -> Int {
 }
 
 spec fn History.micros_saved(self, bin: Bin, unload_at: MonotonicTime) -> Int {
-  late = (@ready_at - (@idle_since + bin.end())).micros()
-  if @idle_since + bin.start() >= unload_at or late >= @startup.micros() { return 0 }
+  late = (@ready_at - @time_at(bin.end())).micros()
+  if @time_at(bin.start()) >= unload_at or late >= @startup.micros() { return 0 }
   if late <= 0 { @startup.micros() } else { @startup.micros() - late }
 }
 
 // How long it is until this idle period has outlasted every gap on record.
 pub spec fn History.time_left(self, now: MonotonicTime) -> Duration {
   longest = @gaps.bins.last() else return 0s
-  max(@idle_since + longest.end() - now, 0s)
+  max(@time_at(longest.end()) - now, 0s)
 }
 
 spec fn History.possible_at(self, now: MonotonicTime) -> [Bin] {
   opaque
-  @gaps.bins.filter(bin => now < @idle_since + bin.end())
+  @gaps.bins.filter(bin => now < @time_at(bin.end()))
 }
 
 proof fn total_is_bounded(known: History, bins: [Bin], unload_at: MonotonicTime, most: Int) {
@@ -184,12 +199,12 @@ pub proof fn saves_within_time_left(known: History, now: MonotonicTime) {
 // No gap is ruled out until the first of the possible bins has ended.
 proof fn same_bins_possible(known: History, now: MonotonicTime, later: MonotonicTime) {
   require now <= later
-  require known.possible_at(now).first() is not some(bin) or later < known.idle_since + bin.end()
+  require known.possible_at(now).first() is not some(bin) or later < known.time_at(bin.end())
   claim known.possible_at(later) == known.possible_at(now)
 
   histogram.bins_end_in_order(known.gaps)
   prove every bin in known.gaps.bins {
-    (later < known.idle_since + bin.end()) == (now < known.idle_since + bin.end())
+    (later < known.time_at(bin.end())) == (now < known.time_at(bin.end()))
   }
 }
 
@@ -197,7 +212,7 @@ proof fn same_saving(known: History, now: MonotonicTime, later: MonotonicTime) {
   require now <= later and known.stage_at(later) == known.stage_at(now)
   require known.plan.policy == :default
     or known.possible_at(now).first() is not some(bin)
-    or later < known.idle_since + bin.end()
+    or later < known.time_at(bin.end())
   claim known.saving_at(later) == known.saving_at(now)
 
   if known.plan.policy != :default { same_bins_possible(known, now, later) }
