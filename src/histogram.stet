@@ -5,7 +5,8 @@
 
 pub type Span = Duration where it >= 0s
 
-// Bin i holds the gaps from edges[i] up to, but not including, edges[i + 1].
+// Bin i holds the gaps from edges[i] up to, but not including, edges[i + 1]. A save holds each gap
+// as its bin's index, so the edges can't change without a new version of that format.
 const edges: List<Duration> = make_edges()
 
 fn make_edges() -> List<Duration> {
@@ -18,6 +19,8 @@ fn make_edges() -> List<Duration> {
 
   found + [longest]
 }
+
+pub type BinIndex = u16 where it < edges.size - 1
 
 // The longest gap that a Duration can hold has no edge above it, and so joins the last bin.
 fn bin_index(gap: Span) -> u16 {

@@ -1,0 +1,64 @@
+// The bytes of a save: a version in one byte, a body, and the CRC-32 of both, lowest byte first.
+//
+// Every version has to keep that frame, so that any release can tell a later version from damage.
+// In version 1, the body is a list of SavedKey in Stet's binary format, in the order of latest
+// uses.
+
+import bytes { Anywhere, Bytes }
+import crc
+import ./histogram { BinIndex, Span }
+
+const version: u8 = 1
+const checksum_size = 4
+
+pub data SavedKey<K> {
+  key: K,
+  // The oldest is first.
+  gaps: List<BinIndex>,
+  size: Size,
+  startup: Span,
+  idle: Span,
+}
+
+SavedKey<K: Bytes<For>> is Bytes
+
+pub type BadSave =
+  // It isn't as it was written, or it never was a save.
+  | damaged
+  // It's intact, but in a format that this release doesn't know.
+  | unknown_version(u8)
+  // It's intact, but has keys of another type, a key twice, or an impossible value.
+  | bad_contents
+
+BadSave is Shown {
+  fn text(self) -> LogLine {
+    match self {
+      :damaged => "the save is damaged"
+      :unknown_version(found) =>
+        "the save has format version {found}, which this release can't read"
+      :bad_contents => "the save has keys of another type, a key twice, or an impossible value"
+    }
+  }
+}
+
+pub fn encode<K: Key + Copy + Owned + Bytes<Anywhere>>(keys: List<SavedKey<K>>) -> List<u8> {
+  var save: List<u8> = [version]
+  bytes.encode_to(keys, edit save)
+  save.put_le32(crc.crc32(0, save))
+  save
+}
+
+pub fn decode<K: Key + Copy + Owned + Bytes<Anywhere>>(save: [u8]) -> List<SavedKey<K>>
+    fails BadSave {
+  end = save.size - checksum_size
+  if end < 1 or save.le32(end) != crc.crc32(0, save[..end]) { fail :damaged }
+  if save[0] != version { fail :unknown_version(save[0]) }
+  keys = bytes.try_decode<List<SavedKey<K>>>(save[1..end]) else fail :bad_contents
+  var seen = Set<K>()
+  for saved in keys {
+    if seen.has(saved.key) { fail :bad_contents }
+    seen.add(saved.key)
+  }
+
+  keys
+}

@@ -1,0 +1,83 @@
+fn saved<K: Copy + Owned>(key: K) -> SavedKey<K> {
+  SavedKey { key, gaps: [310, 0, 7], size: 60, startup: 20s, idle: 20m }
+}
+
+fn odd_keys() -> List<SavedKey<Text>> {
+  [saved<Text>(""), saved<Text>("naïve 🔑"), saved<Text>("a \"quote\", and\na line")]
+}
+
+fn with_checksum(contents: [u8]) -> List<u8> {
+  concat([contents, crc.crc32(0, contents).le_bytes()])
+}
+
+test "keys read back as they were written, unless one comes twice" (keys: List<SavedKey<Int>>) {
+  if Set.of(keys.map(item => item.key)).size == keys.size {
+    expect decode<Int>(encode(keys)) == keys
+  } else {
+    expect decode<Int>(encode(keys)) fails :bad_contents
+  }
+}
+
+test "a key that comes twice is refused" {
+  expect decode<Int>(encode<Int>([saved(1), saved(2), saved(1)])) fails :bad_contents
+}
+
+test "a text key may have any characters" (key: Text) {
+  expect decode<Text>(encode<Text>([saved(key)])) == [saved(key)]
+}
+
+test "keys of another type are refused" {
+  expect decode<Int>(encode(odd_keys())) fails :bad_contents
+  expect decode<Text>(encode<Int>([saved(0)])) fails :bad_contents
+  expect decode<Int>(encode<Text>([saved<Text>("7")])) fails :bad_contents
+  expect decode<u8>(encode<Int>([saved(255), saved(256)])) fails :bad_contents
+}
+
+test "a save that's cut short, or has a byte added or changed, is damaged" {
+  save = encode(odd_keys())
+  expect decode<Text>(save) == odd_keys()
+  for size in 0..save.size { expect decode<Text>(save[..size]) fails :damaged }
+  for byte in 0..256 {
+    expect decode<Text>(save + [u8(byte)]) fails :damaged
+    for at in 0..save.size {
+      var changed = copy save
+      changed[at] = u8(byte)
+      if changed != save { expect decode<Text>(changed) fails :damaged }
+    }
+  }
+}
+
+test "a body that's too short or too long is refused, even if its checksum matches" {
+  save = encode(odd_keys())
+  for size in 1..=save.size {
+    if size != save.size - 4 {
+      expect decode<Text>(with_checksum(save[..size])) fails :bad_contents
+    }
+  }
+}
+
+test "an unknown version is told from damage, whatever its body" (body: List<u8>) {
+  found = u8(each(0, 2, 255))
+  expect decode<Text>(with_checksum([found] + body)) fails :unknown_version(found)
+}
+
+// A SavedKey with no limits on its values.
+data Forged is Bytes { key: Int, gaps: List<Int>, size: Int, startup: Int, idle: Int }
+
+fn forge(key: Forged) -> List<u8> { with_checksum([version] + bytes.encode<List<Forged>>([key])) }
+
+test "each value is refused just outside its range" {
+  largest = Forged { key: 1, gaps: [0, 712], size: 1 << 56, startup: 1 << 60, idle: 1 << 60 }
+  expect decode<Int>(forge(largest)).size == 1
+  impossible = each(
+    Forged { ..largest, gaps: [0, -1] },
+    Forged { ..largest, gaps: [0, 713] },
+    Forged { ..largest, size: -1 },
+    Forged { ..largest, size: largest.size + 1 },
+    Forged { ..largest, startup: -1 },
+    Forged { ..largest, startup: largest.startup + 1 },
+    Forged { ..largest, idle: -1 },
+    Forged { ..largest, idle: largest.idle + 1 },
+  )
+  expect decode<Int>(forge(impossible)) fails :bad_contents
+}
