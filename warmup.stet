@@ -6,6 +6,7 @@
 
 pub module
 
+import bytes { Anywhere, Bytes }
 import ./src/caller { Caller, Report }
 import ./src/histogram
 import ./src/history { History }
@@ -13,6 +14,7 @@ import ./src/keyed_queue { KeyedQueue, has_no_repeats }
 import ./src/planning
 import ./src/pool { Pool }
 import ./src/ranking { Ranking, total_saving, total_size }
+import ./src/save_format { SavedKey }
 
 pub type Span = histogram.Span          // A Duration that isn't negative.
 pub type Capacity = histogram.Capacity  // A u32 that's at least 1.
@@ -252,6 +254,12 @@ pub fn Planner.forget(edit self, key: K) -> List<Action<K>> fails InUse {
   actions
 }
 
+// Returns what has been learned, for you to store and later pass to restore. A key that's in use is
+// saved as if its uses had just ended.
+pub fn Planner.save<K: Key + Copy + Owned + Bytes<Anywhere>>(self, now: MonotonicTime) -> List<u8> {
+  save_format.encode(@saved_keys(max(@now, now)))
+}
+
 // When to call advance, unless another call comes first. It's none if nothing is planned.
 pub fn Planner.next_wake(self) -> MonotonicTime? { @timers.lowest_priority() }
 
@@ -277,6 +285,16 @@ pub fn Planner.space_used(self) -> i128 { @pool.space_used }
 pub fn Planner.is_loaded(self, key: K) -> Bool { @pool.is_loaded(key) }
 
 pub fn Planner.is_in_use(self, key: K) -> Bool { @pool.is_in_use(key) }
+
+fn Planner.saved_keys(self, now: MonotonicTime) -> List<SavedKey<K>> {
+  var order = @histories.map((key, known) => (known.latest_use, key))
+  order.sort_by_int(place => place.0)
+  order.map(((_, key)) => {
+    known = @histories[key]
+    idle = if @pool.is_in_use(key) { 0s } else { known.idle_at(now) }
+    SavedKey { key, gaps: known.gaps.in_order(), size: known.size, startup: known.startup, idle }
+  })
+}
 
 fn Planner.move_to(edit self, now: MonotonicTime) {
   claim identical(@caller, (old @caller).at(now))

@@ -23,8 +23,8 @@ fn make_edges() -> List<Duration> {
 pub type BinIndex = u16 where it < edges.size - 1
 
 // The longest gap that a Duration can hold has no edge above it, and so joins the last bin.
-fn bin_index(gap: Span) -> u16 {
-  u16(edges[1..edges.size - 1].partition_point(edge => edge <= gap))
+fn bin_index(gap: Span) -> BinIndex {
+  BinIndex(edges[1..edges.size - 1].partition_point(edge => edge <= gap))
 }
 
 pub type Bin { index: u16, pub readonly count: u32 }
@@ -38,7 +38,7 @@ pub type Capacity = u32 where it >= 1
 
 pub type Histogram {
   pub readonly bins: List<Bin> = [],  // Only those that hold a gap, with the shortest first.
-  recent: Deque<u16> = Deque(),       // The bin of each gap, with the oldest first.
+  recent: Deque<BinIndex> = Deque(),  // The bin of each gap, with the oldest first.
 }
   claim every later in 0..@bins.size {
     every earlier in 0..later { @bins[earlier].index < @bins[later].index }
@@ -47,6 +47,9 @@ pub type Histogram {
 pub fn Histogram.new() -> Histogram { Histogram {} }
 
 pub fn Histogram.gap_count(self) -> Size { @recent.size }
+
+// The bin of each gap, with the oldest first.
+pub fn Histogram.in_order(self) -> List<BinIndex> { @recent.map(index => index) }
 
 // Records a gap. A full histogram drops its oldest, so that it follows a pattern that changes.
 pub fn Histogram.record(edit self, gap: Span, capacity: Capacity) {
