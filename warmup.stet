@@ -28,6 +28,7 @@ pub type Counts = pool.Counts
 pub type Use<K: Key + Copy + Owned> = pool.Use<K>
 pub type Load<K: Key + Copy + Owned> = pool.Load<K>
 pub type LoadId = pool.LoadId
+pub type BadSave = save_format.BadSave
 
 // A load is for a use that's waiting, and a preload is for one that's expected. An unload names the
 // load or preload that it ends.
@@ -132,6 +133,32 @@ pub fn Planner.new(budget: Size, settings: Settings = Settings {}) -> Planner<K>
     ranking: Ranking.new(),
     caller: proof_only(Caller<K>.new(budget)),
   }
+}
+
+// Makes a planner that has learned what's in a save, and has nothing loaded. The age is how long
+// ago the save was made, and counts as zero if it's negative. `now` may be on an unrelated clock.
+pub fn Planner.restore<K: Key + Copy + Owned + Bytes<Anywhere>>(
+  save: [u8],
+  age: Duration,
+  now: MonotonicTime,
+  budget: Size,
+  settings: Settings = Settings {},
+) -> Planner<K> fails BadSave uses Random {
+  keys = save_format.decode<K>(save)
+  var planner = Planner<K>.new(budget, settings)
+  planner.move_to(now)
+
+  // It may preload before its first use has drawn a token.
+  _ = planner.pool.draw_token()
+  for at, saved in keys {
+    planner.histories[saved.key] = History.restore(saved, at - keys.size, age, now, settings)
+    planner.caller = proof_only(
+      planner.caller.recall(saved.key, Report { size: saved.size, startup: saved.startup })
+    )
+    planner.resume(saved.key)
+  }
+
+  planner
 }
 
 // Reports that a resource is being used, which keeps it loaded until you pass the Use to end_use.
@@ -294,6 +321,15 @@ fn Planner.saved_keys(self, now: MonotonicTime) -> List<SavedKey<K>> {
     idle = if @pool.is_in_use(key) { 0s } else { known.idle_at(now) }
     SavedKey { key, gaps: known.gaps.in_order(), size: known.size, startup: known.startup, idle }
   })
+}
+
+// Moves a restored key into the stage that it has reached, which may be to forget it. A preload
+// that's due is left for the next call.
+fn Planner.resume(edit self, key: K) {
+  proved require not @is_in_use(key) and not @is_loaded(key)
+
+  var no_actions = List<Action<K>>()
+  if @run_timer(key, edit no_actions) { @timers.set(key, @now) }
 }
 
 fn Planner.move_to(edit self, now: MonotonicTime) {

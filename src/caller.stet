@@ -36,6 +36,11 @@ pub spec fn Caller.new(budget: Size) -> Caller<K> {
   }
 }
 
+// After a restore, a key's latest report is the one in the save.
+pub spec fn Caller.recall(self, key: K, report: Report) -> Caller<K> {
+  Caller { ..self, reports: @reports.with_entry(key, report) }
+}
+
 pub spec fn Caller.space(self) -> Int { space_of(@held) }
 
 spec fn space_of<K: Key + Copy + Owned>(held: SpecMap<K, Loaded>) -> Int {

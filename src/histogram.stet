@@ -46,6 +46,15 @@ pub type Histogram {
 
 pub fn Histogram.new() -> Histogram { Histogram {} }
 
+// Undoes `in_order`, keeping only the latest gaps if there are too many.
+pub fn Histogram.restore(gaps: [BinIndex], capacity: Capacity) -> Histogram {
+  claim result.gap_count() == min(gaps.size, capacity)
+
+  var histogram = Histogram.new()
+  for index in gaps.last_items(capacity) { histogram.add(index) }
+  histogram
+}
+
 pub fn Histogram.gap_count(self) -> Size { @recent.size }
 
 // The bin of each gap, with the oldest first.
@@ -58,7 +67,10 @@ pub fn Histogram.record(edit self, gap: Span, capacity: Capacity) {
   }
 
   if @recent.size >= capacity and @recent.pop_front() is some(oldest) { @remove(oldest) }
-  index = bin_index(gap)
+  @add(bin_index(gap))
+}
+
+fn Histogram.add(edit self, index: BinIndex) {
   @recent.push_back(index)
   at = @position(index)
   if @bins.get(at)?.index == index {

@@ -2,6 +2,7 @@
 
 import ./histogram { Bin, Histogram, Span }
 import ./planning { Plan, Schedule, Settings }
+import ./save_format { SavedKey }
 
 // A preload that finds no room is tried this many times, spread over its window.
 const preload_tries = 8
@@ -13,8 +14,9 @@ pub data History {
   plan: Plan,
   // The idle time at which its preload window ends.
   window_end: Duration,
-  // The number of its latest use, and what that use reported.
-  latest_use: Size,
+  // The number of its latest use, which is negative if that came before a restore, and what that
+  // use reported.
+  latest_use: Int,
   size: Size,
   startup: Span,
   // When its last use ended, measured from `clock_start`. It's negative if that's earlier than any
@@ -39,6 +41,28 @@ pub fn History.new(settings: Settings, now: MonotonicTime) -> History {
     size: 0,
     startup: 0s,
     idle_since: now - clock_start,
+    ready_at: now,
+  }
+}
+
+pub fn History.restore<K>(
+  saved: SavedKey<K>,
+  latest_use: Int,
+  age: Duration,
+  now: MonotonicTime,
+  settings: Settings,
+) -> History {
+  gaps = Histogram.restore(saved.gaps, settings.max_gaps)
+  Schedule { plan, window_end } = planning.schedule_for(gaps, saved.startup, settings)
+  idle = saved.idle + max(age, 0s)
+  History {
+    plan,
+    window_end,
+    gaps,
+    latest_use,
+    size: saved.size,
+    startup: saved.startup,
+    idle_since: now - clock_start - idle,
     ready_at: now,
   }
 }

@@ -13,7 +13,8 @@ pub data Load<K: Key + Copy + Owned> { key: K, id: LoadId }
 pub type LoadId {
   // How many loads and preloads began before this one, of any key.
   pub readonly number: Size,
-  // The token of the latest use when it began, which tells it from another planner's load.
+  // The token of the latest use or restore when it began, which tells it from another planner's
+  // load.
   token: Int,
 }
 
@@ -112,8 +113,7 @@ pub fn Pool.begin_use(edit self, key: K, size: Size, startup: Span, now: Monoton
     @is_open(use) == ((old self).is_open(use) or use.is_same_as(result))
   }
 
-  token = Random.below(Int.max_value())
-  @next_id.token = token
+  token = @draw_token()
   id = @id_of(key) else @new_id()
   var start = Start.cold, ready_at = now + startup
   if @loaded.get(key) is some(resource) {
@@ -165,6 +165,12 @@ pub fn Pool.release(edit self, key: K) -> LoadId? {
   resource = try @loaded.swap_remove(key)
   @space_used -= resource.size
   resource.id
+}
+
+// Sets the loads that begin from now on apart from those of any other pool.
+pub fn Pool.draw_token(edit self) -> Int {
+  @next_id.token = Random.below(Int.max_value())
+  @next_id.token
 }
 
 fn Pool.new_id(edit self) -> LoadId {

@@ -1,0 +1,207 @@
+// Saving and restoring, as a program that imports the package sees them. Each new clock has only
+// just started, so a restored key's last use is earlier than any time that it can show.
+
+import warmup { Counts, Load, Plan, Planner, Settings, Span, Start }
+import ./moves { Move, moves }
+
+fn at(time: Duration) -> MonotonicTime { MonotonicTime.distant_past() + time }
+
+fn in_tenths(time: Duration) -> Duration { (time + 50ms).round_down(100ms) }
+
+// Calls advance at each wake up to a time, and returns what was done, and when.
+fn wait_until(edit planner: Planner<Text>, time: Duration) -> List<(Duration, Move<Text>)> {
+  var done = List<(Duration, Move<Text>)>()
+  while planner.next_wake() is some(wake) and wake <= at(time) {
+    done += moves(planner.advance(wake)).map(move => (in_tenths(wake - at(0s)), move))
+  }
+
+  done
+}
+
+// Waits until a time, and makes a use that ends at once.
+fn touch(
+  edit planner: Planner<Text>,
+  key: Text,
+  time: Duration,
+  size: Size = 60,
+  startup: Span = 20s,
+) -> Start {
+  _ = wait_until(edit planner, time)
+  (use, _) = planner.begin_use(key, size, startup, at(time))
+  _ = planner.end_use(use, at(time))
+  use.start
+}
+
+fn hourly() -> Planner<Text> {
+  var planner = Planner<Text>.new(100)
+  for hour in 0..=10 { _ = touch(edit planner, "a", 1h * hour) }
+  planner
+}
+
+fn hourly_save() -> List<u8> { hourly().save(at(10h + 20m)) }
+
+fn restore(
+  save: [u8],
+  age: Duration,
+  budget: Size = 100,
+  settings: Settings = Settings {},
+) -> Planner<Text> {
+  Planner<Text>.restore(save, age, at(0s), budget, settings)
+}
+
+fn times_of(plan: Plan) -> List<Duration> {
+  pause = plan.pause else panic("the plan has no pause")
+  [pause.unload_after, pause.preload_after, plan.expire_after].map(in_tenths)
+}
+
+test "a restored key has its gaps and plan, and is preloaded for its next use" {
+  start = each(0s, 1s, 1000h)
+  var planner = Planner<Text>.restore(hourly_save(), 10m, at(start), 100)
+  expect planner.space_used() == 0 and planner.counts() == Counts {}
+  expect planner.gap_count("a") == 10 and planner.plan("a") == hourly().plan("a")
+  expect times_of(planner.plan("a")) == [10s, 3124.7s, 4035.7s]
+  expect wait_until(edit planner, start + 30m) == [(start + 1324.7s, :preload("a"))]
+  expect touch(edit planner, "a", start + 30m) == :warm
+  expect planner.gap_count("a") == 11
+}
+
+test "a negative age counts as zero" {
+  var planner = restore(hourly_save(), -5m)
+  expect wait_until(edit planner, 40m) == [(1924.7s, :preload("a"))]
+}
+
+test "a key that's restored in its preload window is due at once" {
+  var planner = restore(hourly_save(), 35m)
+  expect planner.next_wake() == at(0s) and not planner.is_loaded("a")
+  expect moves(planner.advance(at(0s))) == [:preload("a")]
+}
+
+test "a key that's restored after its window isn't preloaded, and its next use records a gap" {
+  var planner =
+    restore(hourly_save(), 70m, settings: Settings { default_keep_alive: each(10m, 3h) })
+  expect wait_until(edit planner, 30m) == []
+  expect touch(edit planner, "a", 30m) == :cold
+  expect planner.gap_count("a") == 11
+}
+
+test "a key that would have been forgotten is left out" {
+  limit = 24h * 35 - 20m
+  expect restore(hourly_save(), limit - 1us).gap_count("a") == 10
+
+  var planner = restore(hourly_save(), each(limit, 24h * 35, 1us * Int.max_value()))
+  expect planner.gap_count("a") == 0 and planner.next_wake() is none
+  _ = touch(edit planner, "a", 0s)
+  expect planner.gap_count("a") == 0
+}
+
+test "the new settings decide what's forgotten, and a key has to have expired too" {
+  settings = Settings { forget_after: 1m }
+  expect restore(hourly_save(), 47m, settings: settings).gap_count("a") == 10
+  expect restore(hourly_save(), 48m, settings: settings).gap_count("a") == 0
+}
+
+test "restored preloads compete by rank, and then by the order of their latest uses" {
+  (budget, startup, preloaded) =
+    each((100, 10s, "a"), (120, 10s, "a b"), (50, 10s, ""), (100, 20s, "b"))
+  var earlier = Planner<Text>.new(100)
+  for hour in 0..=10 {
+    _ = touch(edit earlier, "a", 1h * hour)
+    _ = touch(edit earlier, "b", 1h * hour, 60, startup)
+  }
+
+  var planner = restore(earlier.save(at(10h + 20m)), 35m, budget)
+  expect wait_until(edit planner, 12m)
+    == preloaded.words().map(key => (0s, Move<Text>.preload(key)))
+}
+
+test "a key that now has too few gaps gets the default policy" {
+  var planner = restore(hourly_save(), 35m, settings: Settings { min_gaps: 11 })
+  expect planner.plan("a") == Plan { policy: :default, expire_after: 10m }
+  expect wait_until(edit planner, 5m) == []
+  expect touch(edit planner, "a", 5m) == :cold
+  expect planner.plan("a").policy == :learned
+}
+
+test "a key that now has too many gaps keeps the latest" {
+  var earlier = hourly()
+  for count in 1..=10 { _ = touch(edit earlier, "a", 10h + 5m * count) }
+  planner = restore(earlier.save(at(10h + 50m)), 0s, settings: Settings { max_gaps: 10 })
+  expect planner.gap_count("a") == 10
+  expect times_of(planner.plan("a")) == [10s, 241.2s, 10m]
+}
+
+test "a daily job becomes warm although the planner is restarted each night" {
+  var planner = Planner<Text>.new(100), starts = List<Start>()
+  for _ in 0..30 {
+    starts.push(touch(edit planner, "a", 6h, 1, 5s))
+    _ = wait_until(edit planner, 24h - 1m)
+    planner = restore(planner.save(at(24h - 1m)), 1m)
+  }
+
+  expect starts == List.filled(11, Start.cold) + List.filled(19, Start.warm)
+}
+
+// Returns the preload of a key that was restored with no idle time.
+fn first_preload(edit planner: Planner<Text>) -> Load<Text> {
+  expect wait_until(edit planner, 3124.6s) == []
+  [:preload(load)] = planner.advance(at(3124.8s)) else panic("no preload")
+  load
+}
+
+test "a restored planner refuses the uses, and ignores the loads, of the old one and of its twin" {
+  var earlier = hourly()
+  _ = wait_until(edit earlier, 11h)
+  (use, _) = earlier.begin_use("a", 60, 20s, at(11h))
+  save = earlier.save(at(11h + 5m))
+  expect earlier.is_loaded("a") and earlier.is_in_use("a")
+  expect earlier.end_use(use, at(11h + 5m)) == []
+
+  var first = restore(save, 0s), second = restore(save, 0s)
+  expect not first.is_loaded("a") and not first.is_in_use("a") and first.gap_count("a") == 11
+  expect first.end_use(use, at(0s)) fails warmup.AlreadyEnded {}
+  expect second.end_use(use, at(0s)) fails warmup.AlreadyEnded {}
+  (own, other) = (first_preload(edit first), first_preload(edit second))
+  for (load, space) in [(use.load, 60), (other, 60), (own, 0)] {
+    first.report_lost(load)
+    expect first.space_used() == space
+  }
+}
+
+test "a loss from before the save doesn't count" {
+  var earlier = restore(hourly().save(at(10h)), 0s)
+  earlier.report_lost(first_preload(edit earlier))
+  var planner = restore(earlier.save(at(55m)), 0s)
+  expect wait_until(edit planner, 0s) == [(0s, :preload("a"))]
+}
+
+test "a time before the restore counts as the restore's" {
+  var planner = Planner<Text>.restore(hourly_save(), 35m, at(5h), 100)
+  expect moves(planner.advance(at(0s))) == [:preload("a")]
+}
+
+test "keys with odd characters come back, and nothing but the whole save is accepted" {
+  keys: List<Text> = ["", "naïve 🔑", "a \"quote\", and\na line"]
+  var earlier = Planner<Text>.new(100)
+  for count, key in keys {
+    for _ in 0..count + 2 { _ = touch(edit earlier, key, 0s) }
+  }
+
+  save = earlier.save(at(0s))
+  planner = restore(save, 0s)
+  expect keys.map(key => planner.gap_count(key)) == [1, 2, 3]
+  for index in 0..save.size {
+    var changed = copy save
+    changed[index] ^= 1
+    expect restore(changed, 0s) fails :damaged
+    expect restore(save[..index], 0s) fails :damaged
+  }
+
+  expect restore(save + [0], 0s) fails :damaged
+  expect Planner<Int>.restore(save, 0s, at(0s), 100) fails :bad_contents
+}
+
+test "a planner with no keys is restored as one" {
+  save = Planner<Text>.new(100).save(at(0s))
+  planner = restore(save, 1h)
+  expect planner.next_wake() is none and planner.save(at(0s)) == save
+}
