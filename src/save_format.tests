@@ -81,3 +81,15 @@ test "each value is refused just outside its range" {
   )
   expect decode<Int>(forge(impossible)) fails :bad_contents
 }
+
+test "a changed body whose checksum matches is refused, or is read as a save that's valid" {
+  save = encode(odd_keys())
+  for at in 1..save.size - 4 {
+    for byte in 0..256 {
+      var changed = copy save[..save.size - 4]
+      changed[at] = u8(byte)
+      keys = decode<Text>(with_checksum(changed)) catch :bad_contents { continue }
+      expect decode<Text>(encode(keys)) == keys
+    }
+  }
+}

@@ -1,8 +1,12 @@
 // A caller that does as it's told, and checks that no action harms it.
 
+import bytes { Bytes }
 import warmup { Action, Counts, Load, Planner, Settings, Span, Use }
+import ../src/save_format { SavedKey }
 
 pub type Name = ann | bob | cat | dan
+
+pub Name is Bytes
 
 // `position` is where its load is in the host's list.
 data Held { position: Int, size: Size, ready_at: MonotonicTime }
@@ -80,6 +84,19 @@ pub fn Host.forget(edit self, key: Name) -> List<Action<Name>> {
   actions
 }
 
+// Drops all that it holds, and goes on with a planner that's restored from its own save.
+pub fn Host.restart(
+  edit self,
+  age: Duration,
+  now: MonotonicTime,
+  budget: Size,
+  settings: Settings,
+) {
+  planner = Planner<Name>.restore(@planner.save(@now), age, now, budget, settings)
+  self = Host { planner, settings, now, reported: @reported }
+  @carry_out([])
+}
+
 fn Host.is_using(self, key: Name) -> Bool { @uses.any(use => use.key == key) }
 
 fn Host.space(self) -> Int { @held.values().sum(resource => resource.size) }
@@ -128,9 +145,9 @@ type Step =
   | wake
   | lose(u8)
   | forget(Name)
+  | restart(Duration, MonotonicTime, Size, Settings)
 
-test "no calls or settings harm a caller" (budget: Size, settings: Settings, steps: List<Step>) {
-  var host = Host.new(budget, settings)
+fn take_steps(take host: Host, steps: [Step]) {
   for step in steps {
     match step {
       :begin(key, size, startup) => _ = host.begin(key, size, startup)
@@ -147,6 +164,7 @@ test "no calls or settings harm a caller" (budget: Size, settings: Settings, ste
       }
       :lose(pick) => if not host.loads.is_empty() { host.lose(Int(pick) % host.loads.size) }
       :forget(key) => _ = host.forget(key)
+      :restart(age, now, budget, settings) => host.restart(age, now, budget, settings)
     }
   }
 
@@ -155,4 +173,37 @@ test "no calls or settings harm a caller" (budget: Size, settings: Settings, ste
   host.now = MonotonicTime.distant_future()
   _ = host.advance()
   expect host.held.is_empty() and host.planner.next_wake() is none
+}
+
+test "no calls or settings harm a caller" (budget: Size, settings: Settings, steps: List<Step>) {
+  take_steps(Host.new(budget, settings), steps)
+}
+
+test "no values in a save harm a caller" (
+  drawn: List<SavedKey<Name>>,
+  age: Duration,
+  now: MonotonicTime,
+  budget: Size,
+  settings: Settings,
+  steps: List<Step>,
+) {
+  // Gaps are repeated so that some keys have a pattern.
+  var keys = Map<Name, SavedKey<Name>>()
+  for saved in drawn {
+    keys[saved.key] = SavedKey { ..saved, gaps: saved.gaps.flat_map(gap => List.filled(5, gap)) }
+  }
+
+  var host = Host {
+    planner: Planner<Name>.restore(save_format.encode(keys.values()), age, now, budget, settings),
+    settings,
+    now,
+    reported: Map.of(keys.values(), saved => (saved.key, (saved.size, saved.startup))),
+  }
+
+  for _ in 0..each(0, 3, 50) {
+    host.now = host.planner.next_wake() else host.now
+    _ = host.advance()
+  }
+
+  take_steps(host, steps)
 }

@@ -2,7 +2,7 @@
 // key on every call. Its plans come from the plain version of planning.
 
 import random
-import warmup { Action, Percent, Plan, Settings, Span }
+import warmup { Action, Capacity, Percent, Plan, Settings, Span }
 import ./host { Host, Name }
 import ./moves { Move, moves }
 import ./plans { Stretch, bin_around, plain_plan, plain_window_end }
@@ -72,6 +72,7 @@ fn Item.wakes(self, forget_after: Duration) -> List<MonotonicTime> {
 
 // This is only right just after a call at this time.
 fn Model.next_wake(self, now: MonotonicTime) -> MonotonicTime? {
+  if not @due(now).is_empty() { return now }
   idle = @items.values().filter(item => item.open_uses == 0)
   idle.flat_map(item => item.wakes(@settings.forget_after)).filter(time => time > now).min()
 }
@@ -156,18 +157,58 @@ fn Model.forget(edit self, key: Name) -> List<Move<Name>> {
   if @items.swap_remove(key)?.is_loaded == true { [:unload(key)] } else { [] }
 }
 
-fn Model.advance(edit self, now: MonotonicTime) -> List<Move<Name>> {
-  var actions = @unload(@ranked(now, item => item.is_loaded and item.is_unwanted(now)))
+// What's left after a save at one time is restored at another, on a different clock.
+fn Model.restart(
+  edit self,
+  saved_at: MonotonicTime,
+  age: Duration,
+  now: MonotonicTime,
+  budget: Int,
+  settings: Settings,
+) {
+  @budget = budget
+  @settings = settings
+  for key in @items.keys() {
+    item = @items[key]
+    gaps = item.gaps.last_items(settings.max_gaps)
+    plan = plain_plan(gaps, item.startup, settings)
+    idle = if item.open_uses > 0 { 0s } else { saved_at - item.idle_since }
+    @items[key] = Item {
+      ..item,
+      gaps,
+      plan,
+      window_end: plain_window_end(gaps, settings),
+      open_uses: 0,
+      idle_since: now - idle - (if age < 0s { 0s } else { age }),
+      is_loaded: false,
+      next_try: plan.pause?.preload_after,
+    }
+  }
+
+  @drop_forgotten(now)
+}
+
+fn Model.drop_forgotten(edit self, now: MonotonicTime) {
   forgotten = @ranked(
     now,
     item => now - item.idle_since >= max(item.plan.expire_after, @settings.forget_after),
   )
   for key in forgotten { @items.swap_remove(key) }
+}
 
-  due = @ranked(
+// The keys whose preload may be tried now.
+fn Model.due(self, now: MonotonicTime) -> List<Name> {
+  @ranked(
     now,
     item => item.next_try is some(time) and time <= now - item.idle_since < item.window_end,
   )
+}
+
+fn Model.advance(edit self, now: MonotonicTime) -> List<Move<Name>> {
+  var actions = @unload(@ranked(now, item => item.is_loaded and item.is_unwanted(now)))
+  @drop_forgotten(now)
+
+  due = @due(now)
   wanted = due.filter(key => not @items[key].is_loaded)
   for key in due { @items[key].next_try = none }
   actions += @displace(@victims(now, 0), now)
@@ -206,8 +247,39 @@ fn next_gap(key: Name, edit rng: random.Rng) -> Duration {
   }
 }
 
+// The plain version's clock is far ahead of the planner's, so that it can show when a restored
+// key's idle period began.
+fn model_time(time: MonotonicTime) -> MonotonicTime { time + 1000h }
+
+// Restarts both, with a new budget, other settings and a clock that may have only just started.
+fn restart(edit host: Host, edit model: Model, edit rng: random.Rng) {
+  (age, budget) = (1s * rng.below(330) - 30s, Size(4 + rng.below(12)))
+  now = MonotonicTime.distant_past() + 1m * rng.below(3)
+  settings = Settings {
+    ..host.settings,
+    min_gaps: Capacity(4 + rng.below(5)),
+    max_gaps: Capacity(8 + rng.below(13)),
+    margin_percent: Percent(rng.below(20)),
+    forget_after: 7m + 1m * rng.below(10),
+  }
+
+  model.restart(model_time(host.now), age, model_time(now), budget, settings)
+  host.restart(age, now, budget, settings)
+  expect host.planner.next_wake().map(model_time) == model.next_wake(model_time(now))
+  for key in Name.all {
+    gaps = model.items.get(key)?.gaps else []
+    expect host.planner.gap_count(key) == gaps.size
+    expect host.planner.plan(key) == (model.items.get(key)?.plan else plain_plan([], 0s, settings))
+  }
+}
+
 // Runs both through five hours of traffic, and returns how many keys were displaced by preloads.
-fn compare(seed: Int, longest_startup: Duration, default_keep_alive: Span) -> Int {
+fn compare(
+  seed: Int,
+  longest_startup: Duration,
+  default_keep_alive: Span,
+  has_restarts: Bool,
+) -> Int {
   var rng = random.new(u64(seed))
   budget = Size(4 + rng.below(12))
   settings = Settings {
@@ -229,8 +301,8 @@ fn compare(seed: Int, longest_startup: Duration, default_keep_alive: Span) -> In
     // Some calls come at just the time that was asked for, and the rest are late.
     while host.planner.next_wake() is some(wake) and wake <= now and rng.below(2) == 0 {
       host.now = max(host.now, wake)
-      expect_same(host.advance(), model.advance(host.now))
-      expect host.planner.next_wake() == model.next_wake(host.now)
+      expect_same(host.advance(), model.advance(model_time(host.now)))
+      expect host.planner.next_wake().map(model_time) == model.next_wake(model_time(host.now))
     }
 
     host.now = now
@@ -239,21 +311,23 @@ fn compare(seed: Int, longest_startup: Duration, default_keep_alive: Span) -> In
       next_use[key] = host.now + next_gap(key, edit rng)
       (size, startup) = (Size(rng.below(8)), 1s * rng.below(longest_startup / 1s))
       actions = host.begin(key, size, startup)
-      expect_same(actions, model.begin(key, size, startup, host.now))
+      expect_same(actions, model.begin(key, size, startup, model_time(host.now)))
       expect host.planner.plan(key) == model.items[key].plan
       expect host.planner.gap_count(key) == model.items[key].gaps.size
     }
 
     while not host.uses.is_empty() and rng.below(3) > 0 {
       position = rng.below(host.uses.size)
-      expected = model.end(host.uses[position].key, host.now)
+      expected = model.end(host.uses[position].key, model_time(host.now))
       expect_same(host.end(position), expected)
     }
 
-    if rng.below(4) > 0 { expect_same(host.advance(), model.advance(host.now)) }
+    if rng.below(4) > 0 {
+      expect_same(host.advance(), model.advance(model_time(host.now)))
+    }
 
     // Of the latest loads, some are still held, and some have been replaced.
-    if rng.below(50) == 0 {
+    if rng.below(50) == 0 and not host.loads.is_empty() {
       position = host.loads.size - 1 - rng.below(min(host.loads.size, 8))
       key = host.loads[position].key
       host.lose(position)
@@ -265,6 +339,12 @@ fn compare(seed: Int, longest_startup: Duration, default_keep_alive: Span) -> In
     if rng.below(500) == 0 {
       key = Name.all[rng.below(Name.all.size)]
       expect_same(host.forget(key), model.forget(key))
+    }
+
+    if has_restarts and rng.below(100) == 0 {
+      stopped_at = host.now
+      restart(edit host, edit model, edit rng)
+      for key in Name.all { next_use[key] = host.now + (next_use[key] - stopped_at) }
     }
   }
 
@@ -279,9 +359,10 @@ test "the planner acts as the plain version does" {
 
   // The longer of these outlasts every preload window.
   default_keep_alive = each(3m, 12m)
+  has_restarts = each(false, true)
   var displaced_count = 0
   for seed in 0..30 {
-    displaced_count += compare(seed, longest_startup, default_keep_alive)
+    displaced_count += compare(seed, longest_startup, default_keep_alive, has_restarts)
   }
 
   // The runs would show little if preloads never had to compete.

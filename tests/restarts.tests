@@ -205,3 +205,30 @@ test "a planner with no keys is restored as one" {
   planner = restore(save, 1h)
   expect planner.next_wake() is none and planner.save(at(0s)) == save
 }
+
+data Visit { is_first_key: Bool, seconds: u16, repeats: u8, restarts: Bool }
+
+test "with the same settings and the true age, restarts don't change what's learned" (
+  visits: List<Visit>,
+  drawn: Settings,
+) {
+  settings = each(drawn, Settings { min_gaps: 4, max_gaps: 8, forget_after: 10h })
+  var steady = Planner<Text>.new(100, settings), restarted = Planner<Text>.new(100, settings)
+  var time = 0s, restored_at = 0s
+  for visit in visits.flat_map(visit => List.filled(1 + visit.repeats % 6, visit)) {
+    key: Text = if visit.is_first_key { "a" } else { "b" }
+    gap = 1s * visit.seconds
+    if visit.restarts {
+      restarted = restore(restarted.save(at(time + gap / 4 - restored_at)), gap / 2, 100, settings)
+      restored_at = time + gap / 4 + gap / 2
+      _ = wait_until(edit steady, restored_at)
+      expect restarted.plan(key) == steady.plan(key)
+    }
+
+    time += gap
+    _ = touch(edit steady, key, time)
+    _ = touch(edit restarted, key, time - restored_at)
+    expect restarted.plan(key) == steady.plan(key)
+    expect restarted.save(at(time - restored_at)) == steady.save(at(time))
+  }
+}
