@@ -35,3 +35,10 @@ test "the bins count just the latest gaps" (seconds: List<u8>) {
     expect bin.count == latest.count(gap => bin.start() <= gap < bin.end())
   }
 }
+
+test "the bins are those that saves of version 1 refer to" {
+  expect edges.size == 714 and edges[..2] == [0s, 1ms]
+  for index in 2..713 {
+    expect edges[index] == edges[index - 1] + edges[index - 1] / 20
+  }
+}

@@ -1,6 +1,7 @@
 // Saving and restoring, as a program that imports the package sees them. Each new clock has only
 // just started, so a restored key's last use is earlier than any time that it can show.
 
+import codec
 import warmup { Counts, Load, Plan, Planner, Settings, Span, Start }
 import ./moves { Move, moves }
 
@@ -231,4 +232,43 @@ test "with the same settings and the true age, restarts don't change what's lear
     expect restarted.plan(key) == steady.plan(key)
     expect restarted.save(at(time - restored_at)) == steady.save(at(time))
   }
+}
+
+// Version 1's bytes for these calls. Every later release has to read them, so never change them.
+const text_save: Text = [
+  "01a205920c9e2279a0fcfa98ff1b008c8647e90a36013601360136013601360136013601360136014161183c",
+  "1b002d31011b403ec543428e9c4b6e61c3af766520f09f9491011a404b4ce9f34ce0",
+].join("")
+
+const int_save: Text = [
+  "01a305920c9e2279a0fcfa98ff1c00ecba8302e9014d011fffffffffffffff7f011a40420f1c004827ad01e9",
+  "014d0100011a40420f1b00a493d6e9014d013fffffffffffffff7f011a40420fa74ed78b",
+].join("")
+
+test "a save of version 1 with text keys is still read, and is what the same calls write" {
+  save = codec.from_hex(text_save) else panic("not hex")
+  var planner = restore(save, 10m)
+  expect planner.gap_count("a") == 10 and planner.gap_count("naïve 🔑") == 2
+  expect times_of(planner.plan("a")) == [10s, 3124.7s, 4035.7s]
+  expect wait_until(edit planner, 30m) == [(1324.7s, :preload("a"))] and planner.space_used() == 60
+
+  var earlier = hourly()
+  for time in [1m, 1m + 1s, 1m + 3s] { _ = touch(edit earlier, "naïve 🔑", 10h + time, 1, 5s) }
+  expect codec.hex(earlier.save(at(10h + 20m))) == text_save
+  expect restore(save, 0s).save(at(0s)) == earlier.save(at(10h + 20m))
+}
+
+test "a save of version 1 with whole-number keys is still read, and is what the same calls write" {
+  keys = [Int.max_value(), 0, Int.min_value()]
+  var earlier = Planner<Int>.new(100)
+  for hour in 0..6 {
+    (use, _) = earlier.begin_use(keys[hour % 3], 1, 1s, at(1h * hour))
+    _ = earlier.end_use(use, at(1h * hour))
+  }
+
+  save = codec.from_hex(int_save) else panic("not hex")
+  planner = Planner<Int>.restore(save, 0s, at(0s), 100)
+  expect keys.all(key => planner.gap_count(key) == 1)
+  expect codec.hex(earlier.save(at(6h))) == int_save
+  expect planner.save(at(0s)) == earlier.save(at(6h))
 }
