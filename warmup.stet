@@ -150,12 +150,13 @@ pub fn Planner.restore<K: Key + Copy + Owned + Bytes<Anywhere>>(
 
   // It may preload before its first use has drawn a token.
   _ = planner.pool.draw_token()
-  for at, saved in keys {
-    planner.histories[saved.key] = History.restore(saved, at - keys.size, age, now, settings)
-    planner.caller = proof_only(
-      planner.caller.recall(saved.key, Report { size: saved.size, startup: saved.startup })
-    )
-    planner.resume(saved.key)
+  var latest_use = -keys.size
+  for key, saved in keys {
+    planner.histories[key] = History.restore(saved, latest_use, age, now, settings)
+    planner.caller =
+      proof_only(planner.caller.recall(key, Report { size: saved.size, startup: saved.startup }))
+    planner.resume(key)
+    latest_use += 1
   }
 
   planner
@@ -313,14 +314,22 @@ pub fn Planner.is_loaded(self, key: K) -> Bool { @pool.is_loaded(key) }
 
 pub fn Planner.is_in_use(self, key: K) -> Bool { @pool.is_in_use(key) }
 
-fn Planner.saved_keys(self, now: MonotonicTime) -> List<SavedKey<K>> {
+fn Planner.saved_keys(self, now: MonotonicTime) -> Map<K, SavedKey> {
   var order = @histories.map((key, known) => (known.latest_use, key))
   order.sort_by_int(place => place.0)
-  order.map(((_, key)) => {
+  var keys = Map<K, SavedKey>()
+  for (_, key) in order {
     known = @histories[key]
     idle = if @pool.is_in_use(key) { 0s } else { known.idle_at(now) }
-    SavedKey { key, gaps: known.gaps.in_order(), size: known.size, startup: known.startup, idle }
-  })
+    keys[key] = SavedKey {
+      gaps: known.gaps.in_order(),
+      size: known.size,
+      startup: known.startup,
+      idle,
+    }
+  }
+
+  keys
 }
 
 // Moves a restored key into the stage that it has reached, which may be to forget it. A preload

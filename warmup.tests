@@ -533,7 +533,7 @@ test "a key that stays idle is forgotten, and leaves nothing behind" {
   expect planner.next_wake() is none
 }
 
-fn saved_at(planner: Planner<Text>, time: Duration) -> List<SavedKey<Text>> {
+fn saved_at(planner: Planner<Text>, time: Duration) -> Map<Text, SavedKey> {
   save_format.decode<Text>(planner.save(at(time)))
 }
 
@@ -543,9 +543,9 @@ test "a save has each key's gaps, latest report and idle time, in the order of l
   _ = touch(edit planner, "b", 1m)
   _ = touch(edit planner, "a", 1h)
   _ = touch(edit planner, "a", 1h + 1ms, 7, 9s)
-  expect saved_at(planner, 2h) == [
-    SavedKey<Text> { key: "b", gaps: [], size: 10, startup: 2s, idle: 119m },
-    SavedKey<Text> { key: "a", gaps: [310, 1], size: 7, startup: 9s, idle: 1h - 1ms },
+  expect saved_at(planner, 2h).map((key, saved) => (key, saved)) == [
+    ("b", SavedKey { gaps: [], size: 10, startup: 2s, idle: 119m }),
+    ("a", SavedKey { gaps: [310, 1], size: 7, startup: 9s, idle: 1h - 1ms }),
   ]
 }
 
@@ -563,8 +563,8 @@ test "saving doesn't move the latest time, and an earlier time counts as that on
   var planner = Planner<Text>.new(100)
   _ = touch(edit planner, "a", 1m)
   _ = planner.advance(at(3m))
-  expect saved_at(planner, 1h)[0].idle == 59m
-  expect saved_at(planner, 0s)[0].idle == 2m
+  expect saved_at(planner, 1h)["a"].idle == 59m
+  expect saved_at(planner, 0s)["a"].idle == 2m
 }
 
 test "a save doesn't depend on settings, budget, counts, loads or tokens" {

@@ -45,8 +45,8 @@ pub fn History.new(settings: Settings, now: MonotonicTime) -> History {
   }
 }
 
-pub fn History.restore<K>(
-  saved: SavedKey<K>,
+pub fn History.restore(
+  saved: SavedKey,
   latest_use: Int,
   age: Duration,
   now: MonotonicTime,

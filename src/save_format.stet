@@ -1,8 +1,8 @@
 // The bytes of a save: a version in one byte, a body, and the CRC-32 of both, lowest byte first.
 //
 // Every version has to keep that frame, so that any release can tell a later version from damage.
-// In version 1, the body is a list of SavedKey in Stet's binary format, in the order of latest
-// uses.
+// In version 1, the body is a Map from each key to its SavedKey, in Stet's binary format, in the
+// order of latest uses.
 
 import bytes { Anywhere, Bytes }
 import crc
@@ -11,8 +11,7 @@ import ./histogram { BinIndex, Span }
 const version: u8 = 1
 const checksum_size = 4
 
-pub data SavedKey<K> {
-  key: K,
+pub data SavedKey {
   // The oldest is first.
   gaps: List<BinIndex>,
   size: Size,
@@ -20,7 +19,7 @@ pub data SavedKey<K> {
   idle: Span,
 }
 
-SavedKey<K: Bytes<For>> is Bytes
+SavedKey is Bytes
 
 pub type BadSave =
   // It isn't as it was written, or it never was a save.
@@ -41,24 +40,19 @@ BadSave is Shown {
   }
 }
 
-pub fn encode<K: Key + Copy + Owned + Bytes<Anywhere>>(keys: List<SavedKey<K>>) -> List<u8> {
+pub fn encode<K: Key + Copy + Owned + Bytes<Anywhere>>(keys: Map<K, SavedKey>) -> List<u8> {
   var save: List<u8> = [version]
   bytes.encode_to(keys, edit save)
   save.put_le32(crc.crc32(0, save))
   save
 }
 
-pub fn decode<K: Key + Copy + Owned + Bytes<Anywhere>>(save: [u8]) -> List<SavedKey<K>>
+pub fn decode<K: Key + Copy + Owned + Bytes<Anywhere>>(save: [u8]) -> Map<K, SavedKey>
     fails BadSave {
   end = save.size - checksum_size
   if end < 1 or save.le32(end) != crc.crc32(0, save[..end]) { fail :damaged }
   if save[0] != version { fail :unknown_version(save[0]) }
-  keys = bytes.try_decode<List<SavedKey<K>>>(save[1..end]) else fail :bad_contents
-  var seen = Set<K>()
-  for saved in keys {
-    if seen.has(saved.key) { fail :bad_contents }
-    seen.add(saved.key)
-  }
 
-  keys
+  // This tests each value against its type, and refuses a key that comes twice.
+  bytes.try_decode<Map<K, SavedKey>>(save[1..end]) else fail :bad_contents
 }

@@ -1,36 +1,40 @@
-fn saved<K: Copy + Owned>(key: K) -> SavedKey<K> {
-  SavedKey { key, gaps: [310, 0, 7], size: 60, startup: 20s, idle: 20m }
+const sample = SavedKey { gaps: [310, 0, 7], size: 60, startup: 20s, idle: 20m }
+
+fn with_keys<K: Key + Copy + Owned>(keys: [K]) -> Map<K, SavedKey> {
+  Map.of(keys, key => (key, sample))
 }
 
-fn odd_keys() -> List<SavedKey<Text>> {
-  [saved<Text>(""), saved<Text>("naïve 🔑"), saved<Text>("a \"quote\", and\na line")]
+fn odd_keys() -> Map<Text, SavedKey> {
+  with_keys<Text>(["", "naïve 🔑", "a \"quote\", and\na line"])
 }
 
 fn with_checksum(contents: [u8]) -> List<u8> {
   concat([contents, crc.crc32(0, contents).le_bytes()])
 }
 
-test "keys read back as they were written, unless one comes twice" (keys: List<SavedKey<Int>>) {
-  if Set.of(keys.map(item => item.key)).size == keys.size {
-    expect decode<Int>(encode(keys)) == keys
-  } else {
-    expect decode<Int>(encode(keys)) fails :bad_contents
-  }
+test "keys read back as they were written, in order" (
+  numbers: Map<Int, SavedKey>,
+  texts: Map<Text, SavedKey>,
+) {
+  expect decode<Int>(encode(numbers)).entry_list() == numbers.entry_list()
+  expect decode<Text>(encode(texts)).entry_list() == texts.entry_list()
+}
+
+// A Map is written as a list of its keys and values.
+fn with_two_keys(first: Int, second: Int) -> List<u8> {
+  with_checksum([version] + bytes.encode((first, sample, second, sample)))
 }
 
 test "a key that comes twice is refused" {
-  expect decode<Int>(encode<Int>([saved(1), saved(2), saved(1)])) fails :bad_contents
-}
-
-test "a text key may have any characters" (key: Text) {
-  expect decode<Text>(encode<Text>([saved(key)])) == [saved(key)]
+  expect decode<Int>(with_two_keys(1, 2)) == with_keys([1, 2])
+  expect decode<Int>(with_two_keys(1, 1)) fails :bad_contents
 }
 
 test "keys of another type are refused" {
   expect decode<Int>(encode(odd_keys())) fails :bad_contents
-  expect decode<Text>(encode<Int>([saved(0)])) fails :bad_contents
-  expect decode<Int>(encode<Text>([saved<Text>("7")])) fails :bad_contents
-  expect decode<u8>(encode<Int>([saved(255), saved(256)])) fails :bad_contents
+  expect decode<Text>(encode(with_keys([0]))) fails :bad_contents
+  expect decode<Int>(encode(with_keys<Text>(["7"]))) fails :bad_contents
+  expect decode<u8>(encode(with_keys([255, 256]))) fails :bad_contents
 }
 
 test "a save that's cut short, or has a byte added or changed, is damaged" {
@@ -62,12 +66,14 @@ test "an unknown version is told from damage, whatever its body" (body: List<u8>
 }
 
 // A SavedKey with no limits on its values.
-data Forged is Bytes { key: Int, gaps: List<Int>, size: Int, startup: Int, idle: Int }
+data Forged is Bytes { gaps: List<Int>, size: Int, startup: Int, idle: Int }
 
-fn forge(key: Forged) -> List<u8> { with_checksum([version] + bytes.encode<List<Forged>>([key])) }
+fn forge(saved: Forged) -> List<u8> {
+  with_checksum([version] + bytes.encode(Map.of_pairs([(1, saved)])))
+}
 
 test "each value is refused just outside its range" {
-  largest = Forged { key: 1, gaps: [0, 712], size: 1 << 56, startup: 1 << 60, idle: 1 << 60 }
+  largest = Forged { gaps: [0, 712], size: 1 << 56, startup: 1 << 60, idle: 1 << 60 }
   expect decode<Int>(forge(largest)).size == 1
   impossible = each(
     Forged { ..largest, gaps: [0, -1] },

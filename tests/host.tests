@@ -180,7 +180,7 @@ test "no calls or settings harm a caller" (budget: Size, settings: Settings, ste
 }
 
 test "no values in a save harm a caller" (
-  drawn: List<SavedKey<Name>>,
+  drawn: Map<Name, SavedKey>,
   age: Duration,
   now: MonotonicTime,
   budget: Size,
@@ -188,18 +188,14 @@ test "no values in a save harm a caller" (
   steps: List<Step>,
 ) {
   // Gaps are repeated so that some keys have a pattern.
-  var keys = Map<Name, SavedKey<Name>>()
-  for saved in drawn {
-    keys[saved.key] = SavedKey { ..saved, gaps: saved.gaps.flat_map(gap => List.filled(5, gap)) }
+  var keys = Map<Name, SavedKey>(), reported = Map<Name, (Size, Span)>()
+  for key, saved in drawn {
+    keys[key] = SavedKey { ..saved, gaps: saved.gaps.flat_map(gap => List.filled(5, gap)) }
+    reported[key] = (saved.size, saved.startup)
   }
 
-  var host = Host {
-    planner: Planner<Name>.restore(save_format.encode(keys.values()), age, now, budget, settings),
-    settings,
-    now,
-    reported: Map.of(keys.values(), saved => (saved.key, (saved.size, saved.startup))),
-  }
-
+  planner = Planner<Name>.restore(save_format.encode(keys), age, now, budget, settings)
+  var host = Host { planner, settings, now, reported }
   for _ in 0..each(0, 3, 50) {
     host.now = host.planner.next_wake() else host.now
     _ = host.advance()

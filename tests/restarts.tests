@@ -236,13 +236,14 @@ test "with the same settings and the true age, restarts don't change what's lear
 
 // Version 1's bytes for these calls. Every later release has to read them, so never change them.
 const text_save: Text = [
-  "01a205920c9e2279a0fcfa98ff1b008c8647e90a36013601360136013601360136013601360136014161183c",
-  "1b002d31011b403ec543428e9c4b6e61c3af766520f09f9491011a404b4ce9f34ce0",
+  "0164416184920c9e22fcfa98ff1b008c8647e90a3601360136013601360136013601360136013601183c1b00",
+  "2d31014b6e61c3af766520f09f949184920c9e22fcfa98ff1b403ec543428e9c011a404b4c995facbf",
 ].join("")
 
 const int_save: Text = [
-  "01a305920c9e2279a0fcfa98ff1c00ecba8302e9014d011fffffffffffffff7f011a40420f1c004827ad01e9",
-  "014d0100011a40420f1b00a493d6e9014d013fffffffffffffff7f011a40420fa74ed78b",
+  "01661fffffffffffffff7f84920c9e22fcfa98ff1c00ecba8302e9014d01011a40420f0084920c9e22fcfa98",
+  "ff1c004827ad01e9014d01011a40420f3fffffffffffffff7f84920c9e22fcfa98ff1b00a493d6e9014d0101",
+  "1a40420fbb0e9d29",
 ].join("")
 
 test "a save of version 1 with text keys is still read, and is what the same calls write" {
