@@ -118,15 +118,18 @@ pub fn History.expected_saving(self, now: MonotonicTime) -> Duration {
   // One is added for a gap that's longer than any so far, so a short record is trusted less.
   possible = @bins_ahead(now)
   gap_count = possible.sum(bin => Int(bin.count)) + 1
-  total = possible.sum(bin => i128(bin.count) * @saved_in(bin, until).micros())
+  unload_after = @idle_at(until)
+  ready_after = (@ready_at - clock_start).micros() - @idle_since.micros()
+  total = possible.sum(bin => i128(bin.count) * @saved_in(bin, unload_after, ready_after))
   Int(total / gap_count) * 1us
 }
 
-// What a use in this bin is spared, which is as much of the load as is done by the bin's end.
-fn History.saved_in(self, bin: Bin, unload_at: MonotonicTime) -> Duration {
-  if @time_at(bin.start()) >= unload_at { return 0s }
-  wait = max(@ready_at - @time_at(bin.end()), 0s)
-  max(@startup - wait, 0s)
+// What a use in this bin is spared, which is as much of the load as is done by the bin's end. That
+// and `ready_after` are in microseconds, since a Duration that long might be clamped.
+fn History.saved_in(self, bin: Bin, unload_after: Duration, ready_after: Int) -> Int {
+  if bin.start() >= unload_after { return 0 }
+  wait = max(ready_after - bin.end().micros(), 0)
+  max(@startup.micros() - wait, 0)
 }
 
 // When the expected saving may next change, which is at the end of the stage or of a bin.
