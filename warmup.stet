@@ -144,7 +144,21 @@ pub fn Planner.restore<K: Key + Copy + Owned + Bytes<Anywhere>>(
   budget: Size,
   settings: Settings = Settings {},
 ) -> Planner<K> fails BadSave uses Random {
-  keys = save_format.decode<K>(save)
+  claim if succeeds { result.is_unused(budget, settings) }
+
+  Planner<K>.from_saved(save_format.decode<K>(save), age, now, budget, settings)
+}
+
+fn Planner.from_saved(
+  keys: Map<K, SavedKey>,
+  age: Duration,
+  now: MonotonicTime,
+  budget: Size,
+  settings: Settings,
+) -> Planner<K> {
+  claim result.is_unused(budget, settings) and result.now == now
+  claim result.knows_only(keys, age)
+
   var planner = Planner<K>.new(budget, settings)
   planner.move_to(now)
 
@@ -152,6 +166,9 @@ pub fn Planner.restore<K: Key + Copy + Owned + Bytes<Anywhere>>(
   _ = planner.pool.draw_token()
   var latest_use = -keys.size
   for key, saved in keys {
+    invariant planner.is_unused(budget, settings) and planner.now == now
+    invariant planner.knows_only(keys, age)
+
     planner.histories[key] = History.restore(saved, latest_use, age, now, settings)
     planner.caller =
       proof_only(planner.caller.recall(key, Report { size: saved.size, startup: saved.startup }))
@@ -336,6 +353,8 @@ fn Planner.saved_keys(self, now: MonotonicTime) -> Map<K, SavedKey> {
 // that's due is left for the next call.
 fn Planner.resume(edit self, key: K) {
   proved require not @is_in_use(key) and not @is_loaded(key)
+  claim not @is_loaded(key) and @pool.differs_only_at(key, old @pool)
+  claim @has_same_histories(old self)
 
   var no_actions = List<Action<K>>()
   if @run_timer(key, edit no_actions) { @timers.set(key, @now) }
@@ -414,6 +433,8 @@ fn Planner.run_timer(edit self, key: K, edit actions: List<Action<K>>) -> Bool {
   proved require not @pool.is_in_use(key)
   claim if result { @is_awaited(key) }
   claim Planner.unload(cause: :space) never called
+  claim if @is_loaded(key) { (old self).is_loaded(key) }
+  claim @has_same_histories(old self)
   claim @pool.differs_only_at(key, old @pool)
   claim every other: K {
     other == key or identical(@histories.get(other), (old @histories).get(other))
@@ -589,6 +610,34 @@ spec fn Planner.is_safe(self, actions: [Action<K>]) -> Bool {
       :preload(_) => @pool.space_used <= @budget
       :load(load) => @pool.is_in_use(load.key)
     }
+  }
+}
+
+// Nothing is loaded, in use or counted.
+spec fn Planner.is_unused(self, budget: Size, settings: Settings) -> Bool {
+  @budget == budget
+    and @settings == settings
+    and @pool.counts == Counts {}
+    and @pool.space_used == 0
+    and every key: K { not @pool.is_loaded(key) and not @pool.is_in_use(key) }
+}
+
+// Each key that it knows is as the save has it, but older by the age.
+spec fn Planner.knows_only(self, keys: Map<K, SavedKey>, age: Duration) -> Bool {
+  every key, known in @histories {
+    keys.get(key) is some(saved)
+      and known.size == saved.size
+      and known.startup == saved.startup
+      and known.gaps.gap_count() == min(saved.gaps.size, @settings.max_gaps)
+      and known.idle_at(@now) == (if age < 0s { saved.idle } else { saved.idle + age })
+  }
+}
+
+// Each key that's still known is as it was, apart from when its load would be ready.
+spec fn Planner.has_same_histories(self, earlier: Planner<K>) -> Bool {
+  every key, known in @histories {
+    earlier.histories.get(key) is some(before)
+      and identical(known, History { ..before, ready_at: known.ready_at })
   }
 }
 

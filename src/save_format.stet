@@ -41,18 +41,40 @@ BadSave is Shown {
 }
 
 pub fn encode<K: Key + Copy + Owned + Bytes<Anywhere>>(keys: Map<K, SavedKey>) -> List<u8> {
+  claim is_intact(result)
+
   var save: List<u8> = [version]
-  bytes.encode_to(keys, edit save)
+  save.extend(bytes.encode(keys))
   save.put_le32(crc.crc32(0, save))
   save
 }
 
 pub fn decode<K: Key + Copy + Owned + Bytes<Anywhere>>(save: [u8]) -> Map<K, SavedKey>
     fails BadSave {
+  claim never panics
+  claim (fails :damaged) == not is_intact(save)
+
   end = save.size - checksum_size
   if end < 1 or save.le32(end) != crc.crc32(0, save[..end]) { fail :damaged }
   if save[0] != version { fail :unknown_version(save[0]) }
 
   // This tests each value against its type, and refuses a key that comes twice.
   bytes.try_decode<Map<K, SavedKey>>(save[1..end]) else fail :bad_contents
+}
+
+pub spec fn is_intact(save: [u8]) -> Bool {
+  save.size > 4 and save.le32(save.size - 4) == crc.crc32_of(0, save[..save.size - 4])
+}
+
+pub proof fn one_changed_byte_is_damage(save: [u8], at: Int, byte: u8) {
+  require is_intact(save) and 0 <= at < save.size and byte != save[at]
+  claim not is_intact(save.with_item_at(at, byte))
+
+  spec end = save.size - 4
+  if at < end {
+    crc.crc32_shows_change(0, save[..end], at, byte)
+    prove save.with_item_at(at, byte)[..end] == save[..end].with_item_at(at, byte)
+  } else {
+    prove save.with_item_at(at, byte)[..end] == save[..end]
+  }
 }
