@@ -1,7 +1,9 @@
 # Notes
 
 ## Open questions
-There are none.
+- Should a key whose uses always overlap get a fresh load when its lifetime is over? The ticket says
+  that it's due "however popular it is", but rule 1 forbids the unload, and rule 5 a second load
+  beside it. So for now it keeps the old load, which new uses share, until none of its uses is open.
 
 ## What must always hold
 1. A resource that I'm using is never unloaded.
@@ -28,8 +30,8 @@ There are none.
   warm too soon.
 - `Random` may be used for tokens, so long as no decision depends on it.
 - A time that's earlier than one already given counts as that later time.
-- Nothing happens between calls. A use that arrives while an unload is overdue is warm, and a late
-  call skips a pause or a preload that it has missed.
+- Nothing happens between calls. A use that arrives while its plan's unload is overdue is warm,
+  unless the load's lifetime is over too. A late call skips a pause or a preload that it has missed.
 - A copy of a planner accepts the uses that were open when it was copied, and no later ones of the
   original's.
 - Loads and preloads are numbered from 0, across all keys. A report of another planner's load
@@ -58,6 +60,15 @@ There are none.
   later. No try comes after the window has ended.
 - A resource that's lost during its window isn't preloaded again in that idle period. One that's
   lost before its preload has been tried still gets it.
+- A lifetime is over at the very moment that it ends, even if the load isn't ready yet.
+- A key in use has no wake for its lifetime. If that's over when its last use ends, that call unloads
+  it. Until then, a new use finds the old load, and is warm or still loading.
+- A call's unloads for lifetimes come before all its other actions.
+- A load that's unloaded or lost has no lifetime left, and so brings no wake or new preload.
+- Whether an unload for a lifetime is inside the preload window goes by the time of the call. There's
+  no limit on how many new preloads that brings in one window.
+- A key that starts too slowly for the lifetime still has a wake when its pause ends. If it's restored
+  in its preload window, it isn't due at once.
 - Saving changes nothing, not even the latest time. A key in use is saved as if its uses had just
   ended. The same calls give the same bytes.
 - A save has every key that the planner still knows, even one that's overdue to be forgotten.
