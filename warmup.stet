@@ -19,6 +19,7 @@ import ./src/save_format { SavedKey }
 pub type Span = histogram.Span          // A Duration that isn't negative.
 pub type Capacity = histogram.Capacity  // A u32 that's at least 1.
 pub type Percent = planning.Percent     // An Int from 0 to 100.
+pub type Lifetime = planning.Lifetime   // A Duration that's longer than zero.
 pub type Settings = planning.Settings
 pub type Plan = planning.Plan
 pub type Pause = planning.Pause
@@ -45,7 +46,7 @@ Action<K: Key + Copy + Owned + Shown> is Shown {
 }
 
 // Why a resource is unloaded. Only `forget` unloads on request.
-type Cause = plan | space | request
+type Cause = plan | lifetime | space | request
 
 // The use isn't open in this planner. It has already been ended, or another planner began it.
 pub data AlreadyEnded {}
@@ -70,6 +71,8 @@ pub type Planner<K: Key + Copy + Owned> {
   histories: Map<K, History>,
   // When each idle key next needs attention.
   timers: KeyedQueue<K, MonotonicTime>,
+  // When each idle resource's lifetime is over.
+  lifetimes: KeyedQueue<K, MonotonicTime>,
   // The resources that may be unloaded to make room.
   ranking: Ranking<K>,
   // A caller who has made every call so far, and carried out their actions in order.
@@ -115,7 +118,12 @@ pub type Planner<K: Key + Copy + Owned> {
   claim every method except [report_lost] { @pool.keeps_those_in_use(old @pool) }
 
 // Which resources go for space is judged in make_room, so nothing may go round it.
-claim never uses Planner.unload except [Planner.run_timer, Planner.make_room, Planner.forget]
+claim never uses Planner.unload except [
+  Planner.end_lifetimes,
+  Planner.run_timer,
+  Planner.make_room,
+  Planner.forget,
+]
 
 // The budget is in the same unit as the sizes that you report, such as bytes or connections.
 pub fn Planner.new(budget: Size, settings: Settings = Settings {}) -> Planner<K> {
@@ -130,6 +138,7 @@ pub fn Planner.new(budget: Size, settings: Settings = Settings {}) -> Planner<K>
     pool: Pool.new(),
     histories: Map(),
     timers: KeyedQueue.new(),
+    lifetimes: KeyedQueue.new(),
     ranking: Ranking.new(),
     caller: proof_only(Caller<K>.new(budget)),
   }
@@ -180,7 +189,8 @@ fn Planner.from_saved(
 }
 
 // Reports that a resource is being used, which keeps it loaded until you pass the Use to end_use.
-// Uses of one key may overlap. If the use is cold, the actions include its load.
+// Uses of one key may overlap. If the use is cold, the actions include its load. If the key was
+// idle and its load's lifetime is over, the use is cold, and the old load is unloaded first.
 pub fn Planner.begin_use(
   edit self,
   key: K,
@@ -207,8 +217,9 @@ pub fn Planner.begin_use(
   }
 
   @move_to(now)
-  use = @record_use(key, size, startup)
   var actions = List<Action<K>>()
+  @end_lifetimes(edit actions)
+  use = @record_use(key, size, startup)
   wanted = @run_timers(edit actions)
   @shed_excess(edit actions)
   if use.start == :cold {
@@ -247,6 +258,9 @@ pub fn Planner.end_use(edit self, use: Use<K>, now: MonotonicTime) -> List<Actio
     // There's nothing to do until the first stage ends, unless the plan skips that stage.
     @timers.set(use.key, if known.stage_at(@now) is :kept(until) { until } else { @now })
     if @pool.is_spare(use.key) { @ranking.add(use.key, @now) }
+    if @settings.lifetime is some(lifetime) and @pool.began_at(use.key) is some(began_at) {
+      @lifetimes.set(use.key, began_at + lifetime)
+    }
   }
 
   @advance(now)
@@ -258,6 +272,7 @@ pub fn Planner.advance(edit self, now: MonotonicTime) -> List<Action<K>> {
 
   @move_to(now)
   var actions = List<Action<K>>()
+  @end_lifetimes(edit actions)
   wanted = @run_timers(edit actions)
   @shed_excess(edit actions)
   @preload_all(wanted, edit actions)
@@ -278,6 +293,7 @@ pub fn Planner.report_lost(edit self, load: Load<K>) {
   claim identical(@histories, old @histories) and identical(@timers, old @timers)
 
   if @pool.id_of(load.key) != load.id { return }
+  @lifetimes.remove(load.key)
   @ranking.remove(load.key)
   _ = @pool.release(load.key)
   @caller = proof_only(@caller.lose(load.key))
@@ -306,7 +322,11 @@ pub fn Planner.save<K: Key + Copy + Owned + Bytes<Anywhere>>(self, now: Monotoni
 }
 
 // When to call advance, unless another call comes first. It's none if nothing is planned.
-pub fn Planner.next_wake(self) -> MonotonicTime? { @timers.lowest_priority() }
+pub fn Planner.next_wake(self) -> MonotonicTime? {
+  timer = @timers.lowest_priority()
+  lifetime_end = @lifetimes.lowest_priority() else return timer
+  min(timer else lifetime_end, lifetime_end)
+}
 
 // The plan for a key's current idle period, or for its next one if it's in use.
 pub fn Planner.plan(self, key: K) -> Plan {
@@ -387,6 +407,7 @@ fn Planner.record_use(edit self, key: K, size: Size, startup: Span) -> Use<K> {
   claim @caller.waiting_for == (if result.start == :cold { result.load } else { none })
 
   @timers.remove(key)
+  @lifetimes.remove(key)
   @ranking.remove(key)
   ends_gap = @histories.has(key) and not @pool.is_in_use(key)
   edit known = @histories.get_or_insert_by(key, () => History.new(@settings, @now))
@@ -402,6 +423,11 @@ fn Planner.record_use(edit self, key: K, size: Size, startup: Span) -> Use<K> {
   use = @pool.begin_use(key, size, startup, @now)
   @caller = proof_only(@caller.begin_use(use.load, size, startup))
   use
+}
+
+// Unloads each idle resource whose lifetime is over.
+fn Planner.end_lifetimes(edit self, edit actions: List<Action<K>>) {
+  for key in @lifetimes.keys_up_to(@now) { @unload(key, :lifetime, edit actions) }
 }
 
 // Moves each key whose timer is due into the stage that it has reached, and returns those that are
@@ -524,10 +550,11 @@ fn Planner.try_preload(edit self, key: K, saving: Duration, edit actions: List<A
     return
   }
 
-  id = @pool.preload(key, size, @histories[key].ready_at)
+  id = @pool.preload(key, size, @now, @histories[key].ready_at)
   actions.push(:preload(Load { key, id }))
   @caller = proof_only(@caller.after(:preload(Load { key, id })))
   @timers.set(key, @histories[key].expiry())
+  if @settings.lifetime is some(lifetime) { @lifetimes.set(key, @now + lifetime) }
   if size > 0 { @ranking.add(key, @now) }
 }
 
@@ -588,6 +615,7 @@ fn Planner.unload(edit self, key: K, cause: Cause, edit actions: List<Action<K>>
   claim not @is_loaded(key) and @pool.differs_only_at(key, old @pool)
   claim if (old self).is_loaded(key) { unloaded(actions) == unloaded(old actions) + [key] }
 
+  @lifetimes.remove(key)
   @ranking.remove(key)
   if @pool.release(key) is some(id) {
     actions.push(:unload(Load { key, id }))
@@ -645,9 +673,20 @@ spec fn Planner.has_cause(self, key: K, cause: Cause) -> Bool {
   known = @histories.get(key) else return cause == :request
   match cause {
     :plan => known.stage_at(@now) is :paused(_) | :expired
+    :lifetime => @is_outlived(key, @now)
     :space => @pool.is_spare(key)
     :request => true
   }
+}
+
+// When the caller's load of an idle key is due to be unloaded, if there's a lifetime.
+spec fn Planner.lifetime_end(self, key: K) -> MonotonicTime? {
+  if @pool.is_in_use(key) { return none }
+  (try @caller.held.get(key)).began_at + (try @settings.lifetime)
+}
+
+spec fn Planner.is_outlived(self, key: K, now: MonotonicTime) -> Bool {
+  @lifetime_end(key) is some(end) and end <= now
 }
 
 // Nothing that was unloaded since then would fit in the room that's now left.

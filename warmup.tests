@@ -42,6 +42,7 @@ test "the default settings are those in README.md" {
     margin_percent: 10,
     min_margin: 10s,
     forget_after: 24h * 35,
+    lifetime: none,
   }
 }
 

@@ -68,9 +68,10 @@ pub spec fn Caller.start_of(self, key: K) -> Start {
 pub spec fn Caller.begin_use(self, load: Load<K>, size: Size, startup: Span) -> Caller<K> {
   Load { key, id } = load
   is_misnamed = if @held.has(key) { not @holds(load) } else { @seen.has(id.number) }
+  began_at = @held.get(key)?.began_at else @now
   ready_at = @held.get(key)?.ready_at else (@now + startup)
   Caller {
-    ..@hold(key, Loaded { id, size, ready_at }),
+    ..@hold(key, Loaded { id, size, began_at, ready_at }),
     reports: @reports.with_entry(key, Report { size, startup }),
     waiting_for: if @held.has(key) { none } else { load },
     is_harmed: @is_harmed or is_misnamed,
@@ -101,7 +102,7 @@ pub spec fn Caller.after(self, action: Action<K>) -> Caller<K> {
         return harmed
       }
 
-      @hold(key, Loaded { id, size: report.size, ready_at: @now + report.startup })
+      @hold(key, Loaded { id, size: report.size, began_at: @now, ready_at: @now + report.startup })
     }
   }
 }

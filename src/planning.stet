@@ -10,6 +10,7 @@ const min_quiet_percent = 40
 const min_cluster = 4
 
 pub type Percent = Int where 0 <= it <= 100
+pub type Lifetime = Duration where it > 0s
 
 pub data Settings {
   // A key with fewer recorded gaps than this gets the default policy.
@@ -28,6 +29,8 @@ pub data Settings {
   min_margin: Span = 10s,
   // An expired key is forgotten once it has been idle this long, so no longer gap is learned.
   forget_after: Span = 24h * 35,
+  // How long after it began a load or preload is due to be unloaded. Uses don't renew it.
+  lifetime: Lifetime? = none,
 } where min_gaps <= max_gaps, "min_gaps can't be more than max_gaps"
 
 pub type Policy = default | irregular | learned

@@ -33,7 +33,7 @@ pub type Use<K: Key + Copy + Owned> {
   pub readonly token: Int,
 }
 
-pub data Loaded { id: LoadId, size: Size, ready_at: MonotonicTime }
+pub data Loaded { id: LoadId, size: Size, began_at: MonotonicTime, ready_at: MonotonicTime }
 
 pub type Pool<K: Key + Copy + Owned> {
   loaded: Map<K, Loaded>,
@@ -65,6 +65,9 @@ pub fn Pool.is_loaded(self, key: K) -> Bool { @loaded.has(key) }
 
 // The load that's now held for a key.
 pub fn Pool.id_of(self, key: K) -> LoadId? { @loaded.get(key)?.id }
+
+// When the load that's now held for a key began.
+pub fn Pool.began_at(self, key: K) -> MonotonicTime? { @loaded.get(key)?.began_at }
 
 pub fn Pool.is_in_use(self, key: K) -> Bool {
   claim every use: Use<K> {
@@ -101,6 +104,7 @@ pub fn Pool.begin_use(edit self, key: K, size: Size, startup: Span, now: Monoton
   claim @resource(key) == Loaded {
     id: result.load.id,
     size,
+    began_at: (old self).resource(key)?.began_at else now,
     ready_at: (old self).resource(key)?.ready_at else (now + startup),
   }
 
@@ -115,13 +119,14 @@ pub fn Pool.begin_use(edit self, key: K, size: Size, startup: Span, now: Monoton
 
   token = @draw_token()
   id = @id_of(key) else @new_id()
-  var start = Start.cold, ready_at = now + startup
+  var start = Start.cold, began_at = now, ready_at = now + startup
   if @loaded.get(key) is some(resource) {
     start = if resource.ready_at <= now { :warm } else { :loading }
+    began_at = resource.began_at
     ready_at = resource.ready_at
   }
 
-  @hold(key, Loaded { id, size, ready_at })
+  @hold(key, Loaded { id, size, began_at, ready_at })
   match start {
     :warm => @counts.warm += 1
     :loading => @counts.loading += 1
@@ -148,12 +153,19 @@ pub fn Pool.end_use(edit self, use: Use<K>) {
   if @open[use.key].is_empty() { @open.swap_remove(use.key) }
 }
 
-pub fn Pool.preload(edit self, key: K, size: Size, ready_at: MonotonicTime) -> LoadId {
-  claim @resource(key) == Loaded { id: result, size, ready_at } and @differs_only_at(key, old self)
+pub fn Pool.preload(
+  edit self,
+  key: K,
+  size: Size,
+  began_at: MonotonicTime,
+  ready_at: MonotonicTime,
+) -> LoadId {
+  claim @resource(key) == Loaded { id: result, size, began_at, ready_at }
+    and @differs_only_at(key, old self)
   claim result == old @next_id and @next_id.number == result.number + 1
 
   id = @new_id()
-  @hold(key, Loaded { id, size, ready_at })
+  @hold(key, Loaded { id, size, began_at, ready_at })
   id
 }
 

@@ -19,8 +19,8 @@ test "a resource is in use until the last of its uses ends" {
 
 test "the space used follows each resource's latest size" {
   var pool = Pool<Text>.new()
-  _ = pool.preload("a", 5, at(0s))
-  id = pool.preload("b", 20, at(0s))
+  _ = pool.preload("a", 5, at(0s), at(0s))
+  id = pool.preload("b", 20, at(0s), at(0s))
   _ = pool.begin_use("a", 7, 2s, at(0s))
   expect pool.space_used == 27
   expect pool.release("b") == id and pool.release("b") is none

@@ -9,7 +9,7 @@ pub type Name = ann | bob | cat | dan
 pub Name is Bytes
 
 // `position` is where its load is in the host's list.
-data Held { position: Int, size: Size, ready_at: MonotonicTime }
+data Held { position: Int, size: Size, began_at: MonotonicTime, ready_at: MonotonicTime }
 
 pub data Host {
   planner: Planner<Name>,
@@ -29,6 +29,15 @@ pub fn Host.new(budget: Size, settings: Settings) -> Host {
 
 pub fn Host.begin(edit self, key: Name, size: Size, startup: Span) -> List<Action<Name>> {
   (use, actions) = @planner.begin_use(key, size, startup, @now)
+
+  // What has outlived its lifetime is unloaded before the use begins.
+  outlived = @outlived()
+  for action in actions[..outlived.size] {
+    :unload(load) = action else panic("{action} came before an unload for a lifetime")
+    expect outlived.has(load.key)
+    @release(load)
+  }
+
   if edit @held.get(key) is some(resource) {
     resource.size = size
     is_ready = resource.ready_at <= @now
@@ -41,14 +50,16 @@ pub fn Host.begin(edit self, key: Name, size: Size, startup: Span) -> List<Actio
 
   @uses.push(use)
   @reported[key] = (size, startup)
-  @carry_out(actions)
+  @carry_out(actions[outlived.size..])
   expect @loads[@held[key].position] == use.load
+  expect @outlived().is_empty()
   actions
 }
 
 pub fn Host.end(edit self, position: Int) -> List<Action<Name>> {
   actions = @planner.end_use(@uses.remove(position), @now)
   @carry_out(actions)
+  expect @outlived().is_empty()
   actions
 }
 
@@ -57,6 +68,7 @@ pub fn Host.advance(edit self) -> List<Action<Name>> {
   actions = @planner.advance(@now)
   if not actions.is_empty() { expect wake is some(time) and time <= @now }
   @carry_out(actions)
+  expect @outlived().is_empty()
 
   // A caller that sleeps until the next wake must never spin.
   if @planner.next_wake() is some(time) { expect time > @now }
@@ -99,15 +111,22 @@ pub fn Host.restart(
 
 fn Host.is_using(self, key: Name) -> Bool { @uses.any(use => use.key == key) }
 
+// When an idle resource's lifetime is over.
+fn Host.lifetime_end(self, key: Name) -> MonotonicTime? {
+  if @is_using(key) { return none }
+  (try @held.get(key)).began_at + (try @settings.lifetime)
+}
+
+fn Host.outlived(self) -> List<Name> {
+  Name.all.filter(key => @lifetime_end(key) is some(end) and end <= @now)
+}
+
 fn Host.space(self) -> Int { @held.values().sum(resource => resource.size) }
 
 fn Host.carry_out(edit self, actions: [Action<Name>]) {
   for action in actions {
     match action {
-      :unload(load) => {
-        expect not @is_using(load.key)
-        expect @held.swap_remove(load.key) is some(resource) and @loads[resource.position] == load
-      }
+      :unload(load) => @release(load)
       :load(load) => {
         expect @is_using(load.key)
         @hold(load)
@@ -123,6 +142,7 @@ fn Host.carry_out(edit self, actions: [Action<Name>]) {
   expect @planner.counts() == @counts and @planner.space_used() == @space()
   for key in Name.all {
     expect @planner.is_loaded(key) == @held.has(key) and @planner.is_in_use(key) == @is_using(key)
+    if @lifetime_end(key) is some(end) { expect @planner.next_wake() is some(wake) and wake <= end }
   }
 
   if @space() > @planner.budget {
@@ -133,8 +153,13 @@ fn Host.carry_out(edit self, actions: [Action<Name>]) {
 fn Host.hold(edit self, load: Load<Name>) {
   expect not @held.has(load.key) and load.id.number == @loads.size
   (size, startup) = @reported[load.key]
-  @held[load.key] = Held { position: @loads.size, size, ready_at: @now + startup }
+  @held[load.key] = Held { position: @loads.size, size, began_at: @now, ready_at: @now + startup }
   @loads.push(load)
+}
+
+fn Host.release(edit self, load: Load<Name>) {
+  expect not @is_using(load.key)
+  expect @held.swap_remove(load.key) is some(resource) and @loads[resource.position] == load
 }
 
 type Step =
