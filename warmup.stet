@@ -425,9 +425,13 @@ fn Planner.record_use(edit self, key: K, size: Size, startup: Span) -> Use<K> {
   use
 }
 
-// Unloads each idle resource whose lifetime is over.
+// Unloads each idle resource whose lifetime is over. Its timer becomes due, so that it's tried for
+// a new preload if it's in its window.
 fn Planner.end_lifetimes(edit self, edit actions: List<Action<K>>) {
-  for key in @lifetimes.keys_up_to(@now) { @unload(key, :lifetime, edit actions) }
+  for key in @lifetimes.keys_up_to(@now) {
+    @unload(key, :lifetime, edit actions)
+    @timers.set(key, @now)
+  }
 }
 
 // Moves each key whose timer is due into the stage that it has reached, and returns those that are
@@ -470,7 +474,7 @@ fn Planner.run_timer(edit self, key: K, edit actions: List<Action<K>>) -> Bool {
   claim stays_in_step(old @caller, old actions, @caller, actions)
 
   match @histories[key].stage_at(@now) {
-    :awaited(_) if not @pool.is_loaded(key) and @histories[key].is_in_preload_window(@now) => {
+    :awaited(_) if not @pool.is_loaded(key) and @histories[key].may_preload(@now, @settings) => {
       @histories[key].ready_at = @now + @histories[key].startup
       return true
     }
@@ -741,13 +745,14 @@ spec fn Planner.are_awaited(self, keys: [K]) -> Bool {
   has_no_repeats(keys) and every key in keys { @is_awaited(key) }
 }
 
-// The key is idle and isn't loaded, it's in its preload window, and it's ranked as a load that
-// begins now.
+// The key is idle and isn't loaded, it's in its preload window, it would be ready within any
+// lifetime, and it's ranked as a load that begins now.
 spec fn Planner.is_awaited(self, key: K) -> Bool {
   known = @histories.get(key) else return false
   not @pool.is_in_use(key)
     and not @pool.is_loaded(key)
     and known.is_in_preload_window(@now)
+    and (@settings.lifetime is not some(lifetime) or known.startup < lifetime)
     and known.ready_at == @now + known.startup
 }
 

@@ -100,6 +100,12 @@ pub fn History.is_in_preload_window(self, now: MonotonicTime) -> Bool {
   @stage_at(now) is :awaited(_) and now < @time_at(@window_end)
 }
 
+// A load that takes its whole lifetime to start would never be ready.
+pub fn History.may_preload(self, now: MonotonicTime, settings: Settings) -> Bool {
+  if settings.lifetime is some(lifetime) and @startup >= lifetime { return false }
+  @is_in_preload_window(now)
+}
+
 // When to try again after a preload has found no room. After the last try, it's the expiry.
 pub fn History.next_try(self, now: MonotonicTime) -> MonotonicTime {
   pause = @plan.pause else panic("only a plan with a pause has a preload")

@@ -2,7 +2,7 @@
 
 import sim
 import tasks
-import warmup { Counts, Planner, Settings, Span, Use }
+import warmup { Counts, Plan, Planner, Settings, Span, Use }
 
 fn at(time: Duration) -> MonotonicTime { MonotonicTime.distant_past() + time }
 
@@ -129,4 +129,98 @@ test "a lost load has no wake for its lifetime, and its replacement gets a whole
   _ = touch(edit planner, "a", 2m)
   planner.report_lost(lost.load)
   expect wait_until(edit planner, 1h) == [(7m, "[unload a #1]")]
+}
+
+// Has had "a" used on each hour up to 10h. Its preload window is from 3124.7s to 4035.7s after
+// that.
+fn hourly(settings: Settings) -> Planner<Text> {
+  var planner = Planner<Text>.new(100, settings)
+  for hour in 0..=10 { _ = touch(edit planner, "a", 1h * hour) }
+  planner
+}
+
+fn times_of(plan: Plan) -> List<Duration> {
+  pause = plan.pause else panic("the plan has no pause")
+  [pause.unload_after, pause.preload_after, plan.expire_after].map(in_tenths)
+}
+
+test "a preload whose lifetime is over in its window is replaced in the same call" {
+  var planner = hourly(Settings { lifetime: 5m })
+  expect times_of(planner.plan("a")) == [10s, 3124.7s, 4035.7s]
+  expect wait_until(edit planner, 11h) == [
+    (10h + 10s, "[unload a #10]"),
+    (10h + 3124.7s, "[preload a #11]"),
+    (10h + 3424.7s, "[unload a #11, preload a #12]"),
+  ]
+  use = touch(edit planner, "a", 11h)
+  expect use.start == :warm and use.load.id.number == 12
+}
+
+test "a key whose startup time is at least the lifetime isn't preloaded" {
+  var planner = hourly(Settings { lifetime: each(20s, 15s) })
+  expect times_of(planner.plan("a")) == [10s, 3124.7s, 4035.7s]
+  expect wait_until(edit planner, 11h) == [(10h + 10s, "[unload a #10]")]
+  expect touch(edit planner, "a", 11h).start == :cold
+}
+
+test "a key whose startup time is just under the lifetime is preloaded" {
+  var planner = hourly(Settings { lifetime: 20s + 1us })
+  expect wait_until(edit planner, 11h)[1] == (10h + 3124.7s, "[preload a #11]")
+}
+
+test "a restore can be given a lifetime" {
+  save = hourly(Settings {}).save(at(10h + 20m))
+  var planner = Planner<Text>.restore(save, 35m, at(0s), 100, Settings { lifetime: 10m })
+  expect wait_until(edit planner, 100h)
+    == [(0s, "[preload a #0]"), (600s, "[unload a #0, preload a #1]"), (735.7s, "[unload a #1]")]
+
+  var too_short = Planner<Text>.restore(save, 35m, at(0s), 100, Settings { lifetime: 20s })
+  expect too_short.next_wake() != at(0s) and wait_until(edit too_short, 100h) == []
+}
+
+test "a save doesn't have the lifetime" {
+  expect hourly(Settings { lifetime: 5m }).save(at(11h)) == hourly(Settings {}).save(at(11h))
+}
+
+test "a preload that's still ahead when a lifetime is over comes as usual" {
+  var planner = hourly(Settings { lifetime: 30s, min_margin: 1m })
+  expect wait_until(edit planner, 10h + 3130s)
+    == [(10h + 30s, "[unload a #10]"), (10h + 3124.7s, "[preload a #11]")]
+}
+
+test "a preload whose lifetime is over after its window isn't replaced" {
+  var planner = hourly(Settings { lifetime: 20m, default_keep_alive: 2h })
+  _ = wait_until(edit planner, 11h)
+  expect wait_until(edit planner, 100h) == [(10h + 4324.7s, "[unload a #11]")]
+}
+
+test "a late call replaces a preload once, and only while its window lasts" {
+  var planner = hourly(Settings { lifetime: 1m, default_keep_alive: each(10m, 2h) })
+  _ = wait_until(edit planner, 10h + 3130s)
+  (idle, done) = each((4035s, "[unload a #11, preload a #12]"), (4036s, "[unload a #11]"))
+  expect "{planner.advance(at(10h + idle))}" == done
+}
+
+test "a use that finds a preload's lifetime over gets a load, and no preload" {
+  var planner = hourly(Settings { lifetime: 5m })
+  _ = wait_until(edit planner, 10h + 3130s)
+  (use, actions) = planner.begin_use("a", 60, 20s, at(11h))
+  expect use.start == :cold and "{actions}" == "[unload a #11, load a #12]"
+}
+
+test "a new preload that finds no room is tried again" {
+  var planner = hourly(Settings { lifetime: 5m })
+  _ = wait_until(edit planner, 10h + 3130s)
+  (use, actions) = planner.begin_use("b", 60, 1s, at(10h + 3430s))
+  expect "{actions}" == "[unload a #11, load b #12]"
+  expect planner.end_use(use, at(10h + 3440s)) == []
+  expect wait_until(edit planner, 11h) == [(10h + 3543.9s, "[unload b #12, preload a #13]")]
+}
+
+test "a lost preload isn't replaced when its lifetime would have been over" {
+  var planner = hourly(Settings { lifetime: 5m })
+  _ = wait_until(edit planner, 10h + 1m)
+  [:preload(load)] = planner.advance(at(10h + 3125s)) else panic("no preload")
+  planner.report_lost(load)
+  expect planner.advance(at(10h + 3425s)) == [] and wait_until(edit planner, 100h) == []
 }
