@@ -2,7 +2,7 @@
 
 import sim
 import tasks
-import warmup { Counts, Plan, Planner, Settings, Span, Use }
+import warmup { Counts, Lifetime, Plan, Planner, Settings, Span, Use }
 
 fn at(time: Duration) -> MonotonicTime { MonotonicTime.distant_past() + time }
 
@@ -223,4 +223,37 @@ test "a lost preload isn't replaced when its lifetime would have been over" {
   [:preload(load)] = planner.advance(at(10h + 3125s)) else panic("no preload")
   planner.report_lost(load)
   expect planner.advance(at(10h + 3425s)) == [] and wait_until(edit planner, 100h) == []
+}
+
+test "a late use of a key that's overdue to be forgotten still records its gap" {
+  var planner = hourly(each(Settings {}, Settings { lifetime: 5m }))
+  _ = planner.begin_use("a", 60, 20s, at(24h * 40))
+  expect planner.gap_count("a") == 11
+}
+
+data Visit { is_first_key: Bool, gap_seconds: u16, use_seconds: u8, repeats: u8, is_late: Bool }
+
+fn make_visit(edit planner: Planner<Text>, visit: Visit, time: Duration) {
+  if not visit.is_late { _ = wait_until(edit planner, time) }
+  (use, _) = planner.begin_use(if visit.is_first_key { "a" } else { "b" }, 60, 20s, at(time))
+  _ = planner.end_use(use, at(time + 1s * visit.use_seconds))
+}
+
+test "a lifetime never changes a key's gaps or its plan" (
+  visits: List<Visit>,
+  drawn: Settings,
+  lifetime: Lifetime,
+) {
+  settings = each(drawn, Settings { min_gaps: 4, max_gaps: 8, forget_after: 10h })
+  var unlimited = Planner<Text>.new(100, Settings { ..settings, lifetime: none })
+  var limited = Planner<Text>.new(100, Settings { ..settings, lifetime: each(lifetime, 2m) })
+  var time = 0s
+  for visit in visits.flat_map(visit => List.filled(1 + visit.repeats % 6, visit)) {
+    time += 1s * visit.gap_seconds
+    make_visit(edit unlimited, visit, time)
+    make_visit(edit limited, visit, time)
+    time += 1s * visit.use_seconds
+    expect limited.plan("a") == unlimited.plan("a") and limited.plan("b") == unlimited.plan("b")
+    expect limited.save(at(time)) == unlimited.save(at(time))
+  }
 }

@@ -2,7 +2,7 @@
 // key on every call. Its plans come from the plain version of planning.
 
 import random
-import warmup { Action, Capacity, Percent, Plan, Settings, Span }
+import warmup { Action, Capacity, Lifetime, Percent, Plan, Settings, Span }
 import ./host { Host, Name }
 import ./moves { Move, moves }
 import ./plans { Stretch, bin_around, plain_plan, plain_window_end }
@@ -17,6 +17,7 @@ data Item {
   open_uses: Int = 0,
   idle_since: MonotonicTime,
   is_loaded: Bool = false,
+  began_at: MonotonicTime,
   ready_at: MonotonicTime,
   // The idle time from which a preload may be tried, or none once there's no call for one.
   next_try: Duration? = none,
@@ -28,6 +29,8 @@ data Model {
   items: Map<Name, Item> = Map(),
   use_count: Int = 0,
   displaced_count: Int = 0,
+  // How many lifetimes have ended inside a preload window.
+  renewal_count: Int = 0,
 }
 
 // How much less a use after this gap waits than a cold one would. If the resource isn't loaded, its
@@ -54,6 +57,10 @@ fn Item.is_unwanted(self, now: MonotonicTime) -> Bool {
     or (@plan.pause is some(pause) and pause.unload_after <= idle < pause.preload_after)
 }
 
+fn Item.lifetime_end(self, settings: Settings) -> MonotonicTime? {
+  if @is_loaded { @began_at + (try settings.lifetime) } else { none }
+}
+
 // Counts a try that found no room, unless the pause isn't over yet.
 fn Item.miss_try(edit self, now: MonotonicTime) {
   idle = now - @idle_since
@@ -74,7 +81,9 @@ fn Item.wakes(self, forget_after: Duration) -> List<MonotonicTime> {
 fn Model.next_wake(self, now: MonotonicTime) -> MonotonicTime? {
   if not @due(now).is_empty() { return now }
   idle = @items.values().filter(item => item.open_uses == 0)
-  idle.flat_map(item => item.wakes(@settings.forget_after)).filter(time => time > now).min()
+  wakes = idle.flat_map(item => item.wakes(@settings.forget_after))
+    + idle.filter_map(item => item.lifetime_end(@settings))
+  wakes.filter(time => time > now).min()
 }
 
 fn Model.space(self) -> Int {
@@ -113,6 +122,20 @@ fn Model.displace(edit self, keys: [Name], now: MonotonicTime) -> List<Move<Name
   @unload(keys)
 }
 
+fn Model.end_lifetimes(edit self, now: MonotonicTime) -> List<Move<Name>> {
+  keys = @ranked(now, item => item.lifetime_end(@settings) is some(end) and end <= now)
+  for key in keys {
+    edit item = @items[key]
+    idle = now - item.idle_since
+    if item.plan.pause is some(pause) and pause.preload_after <= idle < item.window_end {
+      item.next_try = idle
+      @renewal_count += 1
+    }
+  }
+
+  @unload(keys)
+}
+
 fn Model.begin(
   edit self,
   key: Name,
@@ -120,13 +143,14 @@ fn Model.begin(
   startup: Duration,
   now: MonotonicTime,
 ) -> List<Move<Name>> {
+  unloads = @end_lifetimes(now)
   if edit @items.get(key) is some(known) and known.open_uses == 0 {
     known.gaps.push(bin_around(now - known.idle_since))
     if known.gaps.size > @settings.max_gaps { _ = known.gaps.remove(0) }
   }
 
   plan = plain_plan(@items.get(key)?.gaps else [], startup, @settings)
-  item = @items.get(key) else Item { plan, idle_since: now, ready_at: now }
+  item = @items.get(key) else Item { plan, idle_since: now, began_at: now, ready_at: now }
   load: List<Move<Name>> = if item.is_loaded { [] } else { [:load(key)] }
   @use_count += 1
   @items[key] = Item {
@@ -138,10 +162,11 @@ fn Model.begin(
     latest_use: @use_count,
     open_uses: item.open_uses + 1,
     is_loaded: true,
+    began_at: if item.is_loaded { item.began_at } else { now },
     ready_at: if item.is_loaded { item.ready_at } else { now + startup },
   }
 
-  load + @advance(now)
+  unloads + load + @advance(now)
 }
 
 fn Model.end(edit self, key: Name, now: MonotonicTime) -> List<Move<Name>> {
@@ -201,11 +226,12 @@ fn Model.due(self, now: MonotonicTime) -> List<Name> {
   @ranked(
     now,
     item => item.next_try is some(time) and time <= now - item.idle_since < item.window_end,
-  )
+  ).filter(key => @settings.lifetime is not some(lifetime) or @items[key].startup < lifetime)
 }
 
 fn Model.advance(edit self, now: MonotonicTime) -> List<Move<Name>> {
-  var actions = @unload(@ranked(now, item => item.is_loaded and item.is_unwanted(now)))
+  var actions = @end_lifetimes(now)
+  actions += @unload(@ranked(now, item => item.is_loaded and item.is_unwanted(now)))
   @drop_forgotten(now)
 
   due = @due(now)
@@ -224,6 +250,7 @@ fn Model.try_preload(edit self, key: Name, now: MonotonicTime) -> List<Move<Name
       and (victims.is_empty() or lost < item.saving(now).micros()) {
     @displaced_count += victims.size
     @items[key].is_loaded = true
+    @items[key].began_at = now
     @items[key].ready_at = now + item.startup
     return @displace(victims, now) + [:preload(key)]
   }
@@ -251,6 +278,11 @@ fn next_gap(key: Name, edit rng: random.Rng) -> Duration {
 // key's idle period began.
 fn model_time(time: MonotonicTime) -> MonotonicTime { time + 1000h }
 
+// Some are shorter than a startup time or a preload window, and some outlast several uses.
+fn draw_lifetime(edit rng: random.Rng) -> Lifetime {
+  if rng.below(2) == 0 { 5s + 1s * rng.below(60) } else { 1m + 1s * rng.below(600) }
+}
+
 // Restarts both, with a new budget, other settings and a clock that may have only just started.
 fn restart(edit host: Host, edit model: Model, edit rng: random.Rng) {
   (age, budget) = (1s * rng.below(330) - 30s, Size(4 + rng.below(12)))
@@ -261,6 +293,7 @@ fn restart(edit host: Host, edit model: Model, edit rng: random.Rng) {
     max_gaps: Capacity(8 + rng.below(13)),
     margin_percent: Percent(rng.below(20)),
     forget_after: 7m + 1m * rng.below(10),
+    lifetime: if host.settings.lifetime is none { none } else { draw_lifetime(edit rng) },
   }
 
   model.restart(model_time(host.now), age, model_time(now), budget, settings)
@@ -273,13 +306,14 @@ fn restart(edit host: Host, edit model: Model, edit rng: random.Rng) {
   }
 }
 
-// Runs both through five hours of traffic, and returns how many keys were displaced by preloads.
+// Runs both through five hours of traffic, and returns the plain version.
 fn compare(
   seed: Int,
   longest_startup: Duration,
   default_keep_alive: Span,
   has_restarts: Bool,
-) -> Int {
+  has_lifetime: Bool = false,
+) -> Model {
   var rng = random.new(u64(seed))
   budget = Size(4 + rng.below(12))
   settings = Settings {
@@ -291,6 +325,7 @@ fn compare(
     margin_percent: Percent(rng.below(20)),
     min_margin: 1s * rng.below(20),
     forget_after: 7m + 1m * rng.below(10),
+    lifetime: if has_lifetime { draw_lifetime(edit rng) } else { none },
   }
 
   var host = Host.new(budget, settings), model = Model { budget, settings }
@@ -348,7 +383,7 @@ fn compare(
     }
   }
 
-  model.displaced_count
+  model
 }
 
 test "the planner acts as the plain version does" {
@@ -362,9 +397,24 @@ test "the planner acts as the plain version does" {
   has_restarts = each(false, true)
   var displaced_count = 0
   for seed in 0..30 {
-    displaced_count += compare(seed, longest_startup, default_keep_alive, has_restarts)
+    displaced_count += compare(
+      seed, longest_startup, default_keep_alive, has_restarts,
+    ).displaced_count
   }
 
   // The runs would show little if preloads never had to compete.
   expect displaced_count > 100
+}
+
+test "with a lifetime, the planner acts as the plain version does" {
+  set_time_limit(120s)
+  longest_startup = each(15s, 2m)
+  default_keep_alive = each(3m, 12m)
+  has_restarts = each(false, true)
+  models = List.filled_by(
+    20,
+    seed => compare(seed, longest_startup, default_keep_alive, has_restarts, has_lifetime: true),
+  )
+  expect models.sum(model => model.displaced_count) > 50
+  expect models.sum(model => model.renewal_count) > 50
 }
