@@ -94,10 +94,11 @@ pub type Planner<K: Key + Copy + Owned> {
         and known.size == resource.size
     }
   }
-  // Every unload comes from one of these two, and neither ever holds a key that's in use.
+  // Every unload comes from one of these three, and none ever holds a key that's in use.
   claim every key: K {
     if @pool.is_in_use(key) { not @timers.has(key) and not @ranking.has(key) }
   }
+  claim every key: K { @lifetimes.priority(key) == @lifetime_end(key) }
   claim every key: K { @ranking.has(key) == @pool.is_spare(key) }
   claim @ranking.is_fresh(@histories, @now)
   claim every _, known in @histories {
@@ -111,6 +112,10 @@ pub type Planner<K: Key + Copy + Owned> {
   }
   // Only a use records a gap, so nothing else can take a key off the default policy.
   claim every method except [begin_use, record_use] { @has_no_new_gaps(old self) }
+  // Only the passing of time leaves an idle resource past its lifetime.
+  claim every method except [move_to] {
+    if (old self).has_none_outlived() { @has_none_outlived() }
+  }
   // An unload on request needs no other cause, so no other call may pass for one.
   claim every method except [forget] { Planner.unload(cause: :request) never called }
   // A lost resource may be one that's in use. report_lost claims that it leaves all the others
@@ -198,10 +203,18 @@ pub fn Planner.begin_use(
   startup: Span,
   now: MonotonicTime,
 ) -> (Use<K>, List<Action<K>>) uses Random {
-  claim @is_safe(result.1) and @is_loaded(key) and @caller.waiting_for is none
+  // This many actions come before the use begins, and each unloads an idle resource.
+  spec ended = (old @lifetimes).keys_up_to(max(old @now, now)).size
+
+  claim ended <= result.1.size and (old self).only_end_lifetimes(result.1[..ended], @now)
+  claim @is_safe(result.1[ended..]) and @is_loaded(key) and @caller.waiting_for is none
+  claim @has_none_outlived()
   claim identical(
     @caller,
-    (old @caller).at(now).begin_use(result.0.load, size, startup).carry_out(result.1),
+    (old @caller).at(now)
+      .carry_out(result.1[..ended])
+      .begin_use(result.0.load, size, startup)
+      .carry_out(result.1[ended..]),
   )
   claim result.0.key == key and result.0.load.key == key
   claim result.0.number == old @pool.use_count and @pool.is_open(result.0)
@@ -209,7 +222,13 @@ pub fn Planner.begin_use(
     @pool.is_open(use) == ((old @pool).is_open(use) or use.is_same_as(result.0))
   }
 
-  claim result.0.start == (old @caller).at(now).start_of(key)
+  claim result.0.start
+    == if (old self).is_outlived(key, @now) {
+      Start.cold
+    } else {
+      (old @caller).at(now).start_of(key)
+    }
+
   claim pool.is_counted_once((old self).counts(), @counts(), result.0.start)
   claim @gap_count(key) == (old self).gap_count_after_use(key)
   claim every other: K {
@@ -217,9 +236,11 @@ pub fn Planner.begin_use(
   }
 
   @move_to(now)
-  var actions = List<Action<K>>()
-  @end_lifetimes(edit actions)
+  unloads = @end_lifetimes()
   use = @record_use(key, size, startup)
+  prove @pool.keeps_those_in_use(old @pool)
+  prove @has_none_outlived()
+  var actions = List<Action<K>>()
   wanted = @run_timers(edit actions)
   @shed_excess(edit actions)
   if use.start == :cold {
@@ -228,7 +249,7 @@ pub fn Planner.begin_use(
   }
 
   @preload_all(wanted, edit actions)
-  (use, actions)
+  (use, unloads + actions)
 }
 
 // Reports that a use is over. The key's idle period begins when the last of its uses ends.
@@ -239,6 +260,7 @@ pub fn Planner.end_use(edit self, use: Use<K>, now: MonotonicTime) -> List<Actio
   claim if succeeds {
     @is_safe(result)
       and not @pool.is_open(use)
+      and @has_none_outlived()
       and identical(@caller, (old @caller).at(now).carry_out(result))
   } else {
     identical(self, old self)
@@ -269,10 +291,10 @@ pub fn Planner.end_use(edit self, use: Use<K>, now: MonotonicTime) -> List<Actio
 // Returns the actions that have come due. If it's called late, it skips those that no longer help.
 pub fn Planner.advance(edit self, now: MonotonicTime) -> List<Action<K>> {
   claim @is_safe(result) and identical(@caller, (old @caller).at(now).carry_out(result))
+  claim @has_none_outlived()
 
   @move_to(now)
-  var actions = List<Action<K>>()
-  @end_lifetimes(edit actions)
+  var actions = @end_lifetimes()
   wanted = @run_timers(edit actions)
   @shed_excess(edit actions)
   @preload_all(wanted, edit actions)
@@ -323,6 +345,10 @@ pub fn Planner.save<K: Key + Copy + Owned + Bytes<Anywhere>>(self, now: Monotoni
 
 // When to call advance, unless another call comes first. It's none if nothing is planned.
 pub fn Planner.next_wake(self) -> MonotonicTime? {
+  claim every key: K {
+    if @lifetime_end(key) is some(end) { result is some(wake) and wake <= end }
+  }
+
   timer = @timers.lowest_priority()
   lifetime_end = @lifetimes.lowest_priority() else return timer
   min(timer else lifetime_end, lifetime_end)
@@ -403,7 +429,11 @@ fn Planner.record_use(edit self, key: K, size: Size, startup: Span) -> Use<K> {
     @pool.is_open(use) == ((old @pool).is_open(use) or use.is_same_as(result))
   }
 
-  claim @is_in_use(key)
+  claim @is_in_use(key) and @pool.differs_only_at(key, old @pool)
+  claim every other: K {
+    other == key or @is_in_use(other) == (old self).is_in_use(other)
+  }
+
   claim @caller.waiting_for == (if result.start == :cold { result.load } else { none })
 
   @timers.remove(key)
@@ -427,11 +457,36 @@ fn Planner.record_use(edit self, key: K, size: Size, startup: Span) -> Use<K> {
 
 // Unloads each idle resource whose lifetime is over. Its timer becomes due, so that it's tried for
 // a new preload if it's in its window.
-fn Planner.end_lifetimes(edit self, edit actions: List<Action<K>>) {
-  for key in @lifetimes.keys_up_to(@now) {
+fn Planner.end_lifetimes(edit self) -> List<Action<K>> {
+  claim every key: K {
+    @pool.resource(key)
+      == if (old self).is_outlived(key, @now) { none } else { (old @pool).resource(key) }
+  }
+
+  claim result.size == (old @lifetimes).keys_up_to(@now).size
+  claim (old self).only_end_lifetimes(result, @now)
+  claim identical(@caller, (old @caller).carry_out(result))
+  claim identical(@histories, old @histories)
+
+  var actions = List<Action<K>>()
+  due = @lifetimes.keys_up_to(@now)
+  for at, key in due {
+    invariant actions.size == at
+    invariant (old self).only_end_lifetimes(actions, @now)
+    invariant identical(@caller, (old @caller).carry_out(actions))
+    invariant @pool.has_same_uses(old @pool)
+    invariant every other: K {
+      @pool.resource(other) == if due[..at].has(other) { none } else { (old @pool).resource(other) }
+    }
+
     @unload(key, :lifetime, edit actions)
     @timers.set(key, @now)
+    prove every other: K {
+      if @pool.is_in_use(other) { not @timers.has(other) }
+    }
   }
+
+  actions
 }
 
 // Moves each key whose timer is due into the stage that it has reached, and returns those that are
@@ -618,6 +673,9 @@ fn Planner.unload(edit self, key: K, cause: Cause, edit actions: List<Action<K>>
   claim stays_in_step(old @caller, old actions, @caller, actions)
   claim not @is_loaded(key) and @pool.differs_only_at(key, old @pool)
   claim if (old self).is_loaded(key) { unloaded(actions) == unloaded(old actions) + [key] }
+  claim if (old @pool).id_of(key) is some(id) {
+    actions == old actions + [Action<K>.unload(Load { key, id })]
+  }
 
   @lifetimes.remove(key)
   @ranking.remove(key)
@@ -691,6 +749,14 @@ spec fn Planner.lifetime_end(self, key: K) -> MonotonicTime? {
 
 spec fn Planner.is_outlived(self, key: K, now: MonotonicTime) -> Bool {
   @lifetime_end(key) is some(end) and end <= now
+}
+
+spec fn Planner.has_none_outlived(self) -> Bool {
+  every key: K { not @is_outlived(key, @now) }
+}
+
+spec fn Planner.only_end_lifetimes(self, actions: [Action<K>], now: MonotonicTime) -> Bool {
+  every action in actions { action is :unload(load) and @is_outlived(load.key, now) }
 }
 
 // Nothing that was unloaded since then would fit in the room that's now left.

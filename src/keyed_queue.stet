@@ -45,7 +45,13 @@ pub fn KeyedQueue.remove(edit self, key: K) {
   if @places.swap_remove(key) is some(place) { _ = @order.remove(place) }
 }
 
-pub fn KeyedQueue.lowest_priority(self) -> P? { (try @order.first()).key.0 }
+pub fn KeyedQueue.lowest_priority(self) -> P? {
+  claim every key: K {
+    if @priority(key) is some(priority) { result is some(lowest) and lowest <= priority }
+  }
+
+  (try @order.first()).key.0
+}
 
 // Returns the keys from the front of the queue, up to the first one that `accepts` refuses.
 pub fn KeyedQueue.first_keys(self, accepts: fn(K, P) -> Bool) -> List<K> {
