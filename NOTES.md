@@ -61,14 +61,14 @@
 - A resource that's lost during its window isn't preloaded again in that idle period. One that's
   lost before its preload has been tried still gets it.
 - A lifetime is over at the very moment that it ends, even if the load isn't ready yet.
-- A key in use has no wake for its lifetime. If that's over when its last use ends, that call unloads
-  it. Until then, a new use finds the old load, and is warm or still loading.
+- A key in use has no wake for its lifetime. If that's over when its last use ends, that call
+  unloads it. Until then, a new use finds the old load, and is warm or still loading.
 - A call's unloads for lifetimes come before all its other actions.
 - A load that's unloaded or lost has no lifetime left, and so brings no wake or new preload.
-- Whether an unload for a lifetime is inside the preload window goes by the time of the call. There's
-  no limit on how many new preloads that brings in one window.
-- A key that starts too slowly for the lifetime still has a wake when its pause ends. If it's restored
-  in its preload window, it isn't due at once.
+- Whether an unload for a lifetime is inside the preload window goes by the time of the call.
+  There's no limit on how many new preloads that brings in one window.
+- A key that starts too slowly for the lifetime still has a wake when its pause ends. If it's
+  restored in its preload window, it isn't due at once.
 - Saving changes nothing, not even the latest time. A key in use is saved as if its uses had just
   ended. The same calls give the same bytes.
 - A save has every key that the planner still knows, even one that's overdue to be forgotten.
