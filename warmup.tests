@@ -161,6 +161,36 @@ test "a busy key stays loaded through its short lulls" {
   expect planner.counts() == Counts { warm: 969, loading: 30, cold: 1 }
 }
 
+// Waits until a time, makes a use of "a" that ends at once, and returns how that began.
+fn start_at(edit planner: Planner<Text>, time: Duration) -> Start {
+  _ = wait_until(edit planner, time)
+  (use, _) = planner.begin_use("a", 60, 20s, at(time))
+  _ = planner.end_use(use, at(time))
+  use.start
+}
+
+test "an hourly job stays warm although its finishing time varies" {
+  var planner = Planner<Text>.new(100)
+  for day in 0..90 {
+    for hour in 7..=20 + day % 3 {
+      start = start_at(edit planner, 24h * day + 1h * hour)
+      if day >= 6 { expect start == :warm }
+    }
+  }
+
+  expect planner.counts() == Counts { warm: 1328, cold: 22 }
+}
+
+test "hourly bursts begin warm although every second one is late" {
+  use_count = each(15, 16)
+  var planner = Planner<Text>.new(100)
+  for burst in 0..200 {
+    began_at = 1h * burst + 20s * (burst % 2)
+    starts = List.filled_by(use_count, count => start_at(edit planner, began_at + 30s * count))
+    if burst >= 100 { expect starts[0] == :warm }
+  }
+}
+
 // Gives "a" ten gaps of two minutes, with the last use at 20m, and unloads it. Its preload window
 // is from about 98.4s to 132.6s after that.
 fn train_frequent(edit planner: Planner<Text>) {
