@@ -165,6 +165,19 @@ test "a learned plan is warm for all but the outliers" (minutes: List<u8>, secon
     <= outliers
 }
 
+data Cluster { minutes: u16, count: u8 }
+
+test "allowing more outliers never makes a regular key irregular" (clusters: List<Cluster>) {
+  gaps = clusters.flat_map(cluster => List.filled(cluster.count % 16, 1m * cluster.minutes))
+  recorded = histogram_of(gaps)
+  is_learned = List.filled_by(101, percent => {
+    schedule_for(recorded, 2s, Settings { outlier_percent: Percent(percent) }).plan.policy
+      == :learned
+  })
+
+  expect is_learned.is_sorted()
+}
+
 test "a plan's times are in order" (gaps: List<Span>, startup: Span, settings: Settings) {
   recorded = histogram_of(gaps.flat_map(gap => List.filled(4, gap)))
   Schedule { plan, window_end } = schedule_for(recorded, startup, settings)

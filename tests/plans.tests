@@ -22,13 +22,20 @@ pub fn plain_plan(gaps: [Stretch], startup: Duration, settings: Settings) -> Pla
     return Plan { policy: :default, expire_after: settings.default_keep_alive }
   }
 
-  irregular = Plan { policy: :irregular, expire_after: settings.irregular_keep_alive }
-  outliers = gaps.size.mul_div(settings.outlier_percent, 100, :half_up) else panic("too many gaps")
-  longest = gaps.map(gap => gap.end).sorted().reversed().get(outliers) else return irregular
+  most = gaps.size.mul_div(settings.outlier_percent, 100, :half_up) else panic("too many gaps")
+  for outliers in reverse 0..=most {
+    if learned_plan(gaps, outliers, startup, settings) is some(plan) { return plan }
+  }
+
+  Plan { policy: :irregular, expire_after: settings.irregular_keep_alive }
+}
+
+// Returns none if the gaps show no pattern with just this number of outliers.
+fn learned_plan(gaps: [Stretch], outliers: Int, startup: Duration, settings: Settings) -> Plan? {
+  longest = try gaps.map(gap => gap.end).sorted().reversed().get(outliers)
   usual = gaps.filter(gap => gap.end <= longest)
-  quiet = quiet_stretches(usual, outliers).min_by(it => (it.start - it.end, it.start))
-    else return irregular
-  if quiet.end - quiet.start < longest / 100 * 40 { return irregular }
+  quiet = try quiet_stretches(usual, outliers).min_by(it => (it.start - it.end, it.start))
+  if quiet.end - quiet.start < longest / 100 * 40 { return none }
 
   unload_after = quiet.start + plain_margin(quiet.start, settings)
   ready_after = quiet.end - plain_margin(quiet.end, settings)
