@@ -44,6 +44,9 @@
 - Gaps are known to within 5%, or a millisecond if that's more.
 - A key is regular if a quiet stretch covers at least 40% of the time up to its longest gap, and at
   least four gaps come after it, outliers aside. The number of outliers is rounded to the nearest.
+- Gaps that show no pattern are judged again with one fewer outlier, down to none. Each time, that
+  number is used both for the longest gaps and for the quiet stretch. The first pattern that's
+  found gives the plan.
 - Of two quiet stretches, the longer one is used, or the earlier if they're the same length.
 - A learned plan has no pause if the pause would be no longer than the startup time.
 - A key with the default policy has an even chance of being used. For any other, the chance is the

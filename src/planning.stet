@@ -48,6 +48,19 @@ pub data Schedule { plan: Plan, window_end: Duration = 0s }
 // A stretch of idle time in which almost no gaps ended.
 type Quiet { start: Duration, end: Duration }
 
+// A quiet stretch that makes a key regular, and its longest gap, outliers aside.
+type Pattern { quiet: Quiet, longest: Duration }
+
+// The next stretch to try covers the bins from `first` up to `next`, which hold `inside` gaps.
+// It has `after` gaps after it, outliers aside.
+type QuietSearch {
+  first: Int = 0,
+  next: Int = 0,
+  inside: Int = 0,
+  after: Int = 0,
+  best: Quiet? = none,
+}
+
 pub fn schedule_for(gaps: Histogram, startup: Span, settings: Settings) -> Schedule {
   claim (result.plan.policy == :default) == (gaps.gap_count() < settings.min_gaps)
   claim result.plan.policy == :learned or result.plan.pause is none
@@ -68,11 +81,7 @@ pub fn schedule_for(gaps: Histogram, startup: Span, settings: Settings) -> Sched
 // Returns none if the gaps have no pattern.
 fn learn(gaps: Histogram, startup: Span, settings: Settings) -> Schedule? {
   outliers = (gaps.gap_count() * settings.outlier_percent + 50) / 100
-  bins = without_longest(gaps.bins, outliers)
-  longest = (try bins.last()).end()
-  quiet = try longest_quiet(bins, outliers)
-  if quiet.end - quiet.start < percent_of(longest, min_quiet_percent) { return none }
-
+  Pattern { quiet, longest } = try first_pattern(gaps, outliers)
   unload_after = quiet.start + margin(quiet.start, settings)
   preload_after = quiet.end - margin(quiet.end, settings) - startup
 
@@ -88,40 +97,51 @@ fn learn(gaps: Histogram, startup: Span, settings: Settings) -> Schedule? {
   Schedule { plan, window_end }
 }
 
-// Leaves out the last bins, as long as they hold no more than `outliers` gaps between them.
-fn without_longest(bins: [Bin], outliers: Int) -> [Bin] {
-  var dropped = 0
-  for at, bin in reverse bins {
-    dropped += bin.count
-    if dropped > outliers { return bins[..=at] }
+// Judges the gaps with this many outliers, then with one fewer, and so on, until a pattern shows.
+//
+// Fewer outliers can only shorten a quiet stretch and lengthen the longest gap, so a stretch that
+// has fallen short once always will. Nothing new can show until another bin stops being set aside,
+// and then one search can go on from where it stopped.
+fn first_pattern(gaps: Histogram, most_outliers: Int) -> Pattern? {
+  var search = QuietSearch {}, set_aside = gaps.gap_count()
+  for at, bin in gaps.bins {
+    // This is the most outliers with which this bin isn't set aside.
+    outliers = min(most_outliers, set_aside - 1)
+    set_aside -= bin.count
+    search.after += bin.count
+    if set_aside > outliers { continue }
+
+    search.go_on(gaps.bins[..=at], outliers)
+    if search.best is some(quiet) and quiet.length() >= percent_of(bin.end(), min_quiet_percent) {
+      return Pattern { quiet, longest: bin.end() }
+    }
   }
 
-  bins[..0]
+  none
 }
 
-// Finds the longest stretch that has at most `outliers` gaps in it, and a cluster of gaps after it.
-fn longest_quiet(bins: [Bin], outliers: Int) -> Quiet? {
-  var best: Quiet? = none
+// Looks for the longest stretch with at most `outliers` gaps in it, and a cluster of gaps after it.
+fn QuietSearch.go_on(edit self, bins: [Bin], outliers: Int) {
+  while @after >= min_cluster {
+    decreases bins.size - @next
 
-  // The stretch that ends at `bin` covers the bins from `first` on, which hold `inside` gaps.
-  var first = 0, inside = 0, after = bins.sum(bin => Int(bin.count))
-  for bin in bins {
-    if after < min_cluster { break }
-    while inside > outliers {
-      decreases bins.size - first
+    while @inside > outliers {
+      decreases bins.size - @first
 
-      inside -= bins[first].count
-      first += 1
+      @inside -= bins[@first].count
+      @first += 1
     }
 
-    quiet = Quiet { start: if first == 0 { 0s } else { bins[first - 1].end() }, end: bin.start() }
-    if best is not some(known) or quiet.end - quiet.start > known.end - known.start { best = quiet }
-    inside += bin.count
-    after -= bin.count
+    bin = bins[@next]
+    quiet = Quiet { start: if @first == 0 { 0s } else { bins[@first - 1].end() }, end: bin.start() }
+    if @best is not some(best) or quiet.length() > best.length() { @best = quiet }
+    @inside += bin.count
+    @after -= bin.count
+    @next += 1
   }
-
-  best
 }
+
+fn Quiet.length(self) -> Duration { @end - @start }
 
 fn margin(time: Duration, settings: Settings) -> Duration {
   max(percent_of(time, settings.margin_percent), settings.min_margin)
