@@ -131,6 +131,59 @@ test "a lost load has no wake for its lifetime, and its replacement gets a whole
   expect wait_until(edit planner, 1h) == [(7m, "[unload a #1]")]
 }
 
+// Begins a use of "a" that stays open, and reports its load #0 lost.
+fn hang(edit planner: Planner<Text>) -> Use<Text> {
+  (use, _) = planner.begin_use("a", 60, 20s, at(0s))
+  planner.report_lost(use.load)
+  use
+}
+
+test "a use of a lost load doesn't keep the replacement past its lifetime" {
+  var planner = with_lifetime(30m)
+  _ = hang(edit planner)
+  _ = touch(edit planner, "a", 1m)
+  expect planner.next_wake() == at(31m)
+  expect wait_until(edit planner, 5h) == [(31m, "[unload a #1]")]
+  expect planner.space_used() == 0 and planner.is_in_use("a") and planner.next_wake() is none
+  expect planner.forget("a") fails warmup.InUse {}
+  use = touch(edit planner, "a", 5h)
+  expect use.start == :cold and use.load.id.number == 2 and planner.gap_count("a") == 0
+}
+
+test "with no lifetime, a use of a lost load keeps the replacement" {
+  var planner = Planner<Text>.new(100)
+  _ = hang(edit planner)
+  _ = touch(edit planner, "a", 1m)
+  expect planner.next_wake() is none
+  use = touch(edit planner, "a", 5h)
+  expect use.start == :warm and use.load.id.number == 1
+}
+
+test "a use that finds a replacement's lifetime over unloads it, and loads afresh" {
+  var planner = with_lifetime(30m)
+  _ = hang(edit planner)
+  _ = touch(edit planner, "a", 1m)
+  (use, actions) = planner.begin_use("a", 60, 20s, at(5h))
+  expect use.start == :cold and "{actions}" == "[unload a #1, load a #2]"
+}
+
+test "a replacement outlasts its lifetime only until its own last use ends" {
+  var planner = with_lifetime(30m)
+  _ = hang(edit planner)
+  (use, _) = planner.begin_use("a", 60, 20s, at(1m))
+  expect planner.next_wake() is none
+  expect "{planner.end_use(use, at(40m))}" == "[unload a #1]"
+}
+
+test "a use of a lost load still keeps the replacement from its plan, and when space is short" {
+  var planner = with_lifetime(30m)
+  hung = hang(edit planner)
+  _ = touch(edit planner, "a", 1m)
+  (_, actions) = planner.begin_use("b", 60, 20s, at(20m))
+  expect "{actions}" == "[load b #2]" and planner.space_used() == 120
+  expect "{planner.end_use(hung, at(21m))}" == "[unload a #1]"
+}
+
 // Has had "a" used on each hour up to 10h. Its preload window is from 3124.7s to 4035.7s after
 // that.
 fn hourly(settings: Settings) -> Planner<Text> {
@@ -223,6 +276,14 @@ test "a lost preload isn't replaced when its lifetime would have been over" {
   [:preload(load)] = planner.advance(at(10h + 3125s)) else panic("no preload")
   planner.report_lost(load)
   expect planner.advance(at(10h + 3425s)) == [] and wait_until(edit planner, 100h) == []
+}
+
+test "a key with a use of a lost load isn't preloaded when its replacement's lifetime is over" {
+  var planner = hourly(Settings { lifetime: 55m })
+  (hung, _) = planner.begin_use("a", 60, 20s, at(10h))
+  planner.report_lost(hung.load)
+  _ = touch(edit planner, "a", 10h)
+  expect wait_until(edit planner, 100h) == [(10h + 55m, "[unload a #11]")]
 }
 
 test "a late use of a key that's overdue to be forgotten still records its gap" {
