@@ -109,12 +109,19 @@ pub fn Host.restart(
   @carry_out([])
 }
 
+pub fn Host.holds(self, load: Load<Name>) -> Bool {
+  @held.get(load.key) is some(resource) and @loads[resource.position] == load
+}
+
 fn Host.is_using(self, key: Name) -> Bool { @uses.any(use => use.key == key) }
 
-// When an idle resource's lifetime is over.
+fn Host.is_using_load(self, load: Load<Name>) -> Bool { @uses.any(use => use.load == load) }
+
+// When a load's lifetime is over, unless an open use names it.
 fn Host.lifetime_end(self, key: Name) -> MonotonicTime? {
-  if @is_using(key) { return none }
-  (try @held.get(key)).began_at + (try @settings.lifetime)
+  resource = try @held.get(key)
+  if @is_using_load(@loads[resource.position]) { return none }
+  resource.began_at + (try @settings.lifetime)
 }
 
 fn Host.outlived(self) -> List<Name> {
@@ -158,7 +165,8 @@ fn Host.hold(edit self, load: Load<Name>) {
 }
 
 fn Host.release(edit self, load: Load<Name>) {
-  expect not @is_using(load.key)
+  expect not @is_using_load(load)
+  if @is_using(load.key) { expect @outlived().has(load.key) }
   expect @held.swap_remove(load.key) is some(resource) and @loads[resource.position] == load
 }
 
@@ -187,7 +195,9 @@ fn take_steps(take host: Host, steps: [Step]) {
         host.now = max(host.now, host.planner.next_wake() else host.now)
         _ = host.advance()
       }
-      :lose(pick) => if not host.loads.is_empty() { host.lose(Int(pick) % host.loads.size) }
+      :lose(pick) => if not host.loads.is_empty() {
+        host.lose(host.loads.size - 1 - Int(pick) % host.loads.size)
+      }
       :forget(key) => _ = host.forget(key)
       :restart(age, now, budget, settings) => host.restart(age, now, budget, settings)
     }
@@ -202,6 +212,21 @@ fn take_steps(take host: Host, steps: [Step]) {
 
 test "no calls or settings harm a caller" (budget: Size, settings: Settings, steps: List<Step>) {
   take_steps(Host.new(budget, settings), steps)
+}
+
+// With one key and a short lifetime, uses often outlive the loads that they name.
+type LossStep = begin | end(u8) | lose | wait(u8) | wake
+
+test "no order of uses, losses and lifetimes harms a caller" (drawn: List<LossStep>) {
+  steps = drawn.map(step => match step {
+    :begin => Step.begin(:ann, 60, 20s)
+    :end(pick) => Step.end(pick)
+    :lose => Step.lose(0)
+    :wait(minutes) => Step.wait(1m * minutes)
+    :wake => Step.wake
+  })
+
+  take_steps(Host.new(each(0, 100), Settings { lifetime: each(5m, 30m) }), steps)
 }
 
 test "no values in a save harm a caller" (

@@ -15,6 +15,8 @@ data Item {
   startup: Duration = 0s,
   latest_use: Int = 0,
   open_uses: Int = 0,
+  // The numbers of the open uses that name its latest load.
+  holders: List<Int> = [],
   idle_since: MonotonicTime,
   is_loaded: Bool = false,
   began_at: MonotonicTime,
@@ -28,9 +30,13 @@ data Model {
   settings: Settings,
   items: Map<Name, Item> = Map(),
   use_count: Int = 0,
+  // The key and number of each open use, in the same order as the host's.
+  uses: List<(Name, Int)> = [],
   displaced_count: Int = 0,
   // How many lifetimes have ended inside a preload window.
   renewal_count: Int = 0,
+  // How many have ended while the key had a use of a lost load.
+  replacement_count: Int = 0,
 }
 
 // How much less a use after this gap waits than a cold one would. If the resource isn't loaded, its
@@ -58,7 +64,7 @@ fn Item.is_unwanted(self, now: MonotonicTime) -> Bool {
 }
 
 fn Item.lifetime_end(self, settings: Settings) -> MonotonicTime? {
-  if @is_loaded { @began_at + (try settings.lifetime) } else { none }
+  if @is_loaded and @holders.is_empty() { @began_at + (try settings.lifetime) } else { none }
 }
 
 // Counts a try that found no room, unless the pause isn't over yet.
@@ -82,7 +88,7 @@ fn Model.next_wake(self, now: MonotonicTime) -> MonotonicTime? {
   if not @due(now).is_empty() { return now }
   idle = @items.values().filter(item => item.open_uses == 0)
   wakes = idle.flat_map(item => item.wakes(@settings.forget_after))
-    + idle.filter_map(item => item.lifetime_end(@settings))
+    + @items.values().filter_map(item => item.lifetime_end(@settings))
   wakes.filter(time => time > now).min()
 }
 
@@ -123,11 +129,14 @@ fn Model.displace(edit self, keys: [Name], now: MonotonicTime) -> List<Move<Name
 }
 
 fn Model.end_lifetimes(edit self, now: MonotonicTime) -> List<Move<Name>> {
-  keys = @ranked(now, item => item.lifetime_end(@settings) is some(end) and end <= now)
+  keys =
+    @items.keys().filter(key => @items[key].lifetime_end(@settings) is some(end) and end <= now)
   for key in keys {
     edit item = @items[key]
     idle = now - item.idle_since
-    if item.plan.pause is some(pause) and pause.preload_after <= idle < item.window_end {
+    if item.open_uses > 0 {
+      @replacement_count += 1
+    } else if item.plan.pause is some(pause) and pause.preload_after <= idle < item.window_end {
       item.next_try = idle
       @renewal_count += 1
     }
@@ -153,6 +162,7 @@ fn Model.begin(
   item = @items.get(key) else Item { plan, idle_since: now, began_at: now, ready_at: now }
   load: List<Move<Name>> = if item.is_loaded { [] } else { [:load(key)] }
   @use_count += 1
+  @uses.push((key, @use_count))
   @items[key] = Item {
     ..item,
     plan,
@@ -161,6 +171,7 @@ fn Model.begin(
     startup,
     latest_use: @use_count,
     open_uses: item.open_uses + 1,
+    holders: if item.is_loaded { item.holders + [@use_count] } else { [@use_count] },
     is_loaded: true,
     began_at: if item.is_loaded { item.began_at } else { now },
     ready_at: if item.is_loaded { item.ready_at } else { now + startup },
@@ -169,9 +180,11 @@ fn Model.begin(
   unloads + load + @advance(now)
 }
 
-fn Model.end(edit self, key: Name, now: MonotonicTime) -> List<Move<Name>> {
+fn Model.end(edit self, position: Int, now: MonotonicTime) -> List<Move<Name>> {
+  (key, number) = @uses.remove(position)
   edit item = @items[key]
   item.open_uses -= 1
+  item.holders.retain(holder => holder != number)
   item.idle_since = now
   item.next_try = item.plan.pause?.preload_after
   @advance(now)
@@ -193,6 +206,7 @@ fn Model.restart(
 ) {
   @budget = budget
   @settings = settings
+  @uses = []
   for key in @items.keys() {
     item = @items[key]
     gaps = item.gaps.last_items(settings.max_gaps)
@@ -204,6 +218,7 @@ fn Model.restart(
       plan,
       window_end: plain_window_end(gaps, settings),
       open_uses: 0,
+      holders: [],
       idle_since: now - idle - (if age < 0s { 0s } else { age }),
       is_loaded: false,
       next_try: plan.pause?.preload_after,
@@ -353,8 +368,10 @@ fn compare(
 
     while not host.uses.is_empty() and rng.below(3) > 0 {
       position = rng.below(host.uses.size)
-      expected = model.end(host.uses[position].key, model_time(host.now))
-      expect_same(host.end(position), expected)
+
+      // A use whose load was lost tends to hang.
+      if not host.holds(host.uses[position].load) and rng.below(50) > 0 { continue }
+      expect_same(host.end(position), model.end(position, model_time(host.now)))
     }
 
     if rng.below(4) > 0 {
@@ -417,4 +434,5 @@ test "with a lifetime, the planner acts as the plain version does" {
   )
   expect models.sum(model => model.displaced_count) > 50
   expect models.sum(model => model.renewal_count) > 50
+  expect models.sum(model => model.replacement_count) > 10
 }

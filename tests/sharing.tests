@@ -75,3 +75,26 @@ test "tasks that share a connection may each report its loss" {
 
   expect not Database.is_open(0)
 }
+
+test "a task that hangs on a lost connection leaves the others no stale one"
+    with Database = Connections { planner: Planner.new(2, Settings { lifetime: 1m }) } {
+  simulate(() => {
+    hung = Database.acquire(0, Clock.monotonic())
+    Database.report_lost(hung.load)
+    for round in 1..=3 {
+      _ = tasks.map_index(3, _ => {
+        use = Database.acquire(0, Clock.monotonic())
+        expect use.load.id.number >= round
+        _ = tasks.sleep(1s * Sim.below(90))
+        expect Database.is_open(0)
+        Database.release(use, Clock.monotonic())
+      })
+
+      _ = tasks.sleep(1m)
+    }
+
+    Database.release(hung, Clock.monotonic())
+  })
+
+  expect not Database.is_open(0)
+}
