@@ -1,12 +1,11 @@
 # Notes
 
 ## Open questions
-- Should a key whose uses always overlap get a fresh load when its lifetime is over? The ticket says
-  that it's due "however popular it is", but rule 1 forbids the unload, and rule 5 a second load
-  beside it. So for now it keeps the old load, which new uses share, until none of its uses is open.
+None.
 
 ## What must always hold
-1. A resource that I'm using is never unloaded.
+1. A load is never unloaded while a use that names it is open. With no lifetime, no key is unloaded
+   while any of its uses is open.
 2. Preloading never takes me over my space budget.
 3. A key with too few recorded gaps gets the default policy.
 4. Each of my uses is counted exactly once, as warm, still loading or cold.
@@ -21,6 +20,8 @@
    it had, and later uses teach it just what they would have with no restart.
 10. Each of these rules also holds for a restored planner, under its own budget and settings.
 11. A save is restored or refused as a whole, and nothing in one can cause a panic.
+12. A new use is never given a load whose lifetime is over, unless an open use already names that
+    load.
 
 ## Other rules
 - The ranking isn't divided by size, so one large resource can outrank several small ones that
@@ -64,8 +65,9 @@
 - A resource that's lost during its window isn't preloaded again in that idle period. One that's
   lost before its preload has been tried still gets it.
 - A lifetime is over at the very moment that it ends, even if the load isn't ready yet.
-- A key in use has no wake for its lifetime. If that's over when its last use ends, that call
-  unloads it. Until then, a new use finds the old load, and is warm or still loading.
+- A load that an open use names has no wake for its lifetime. If that's over when the last such use
+  ends, that call unloads it. Until then, a new use finds the old load, and is warm or still
+  loading. So a load whose own uses always overlap is kept until none is open.
 - A call's unloads for lifetimes come before all its other actions.
 - A load that's unloaded or lost has no lifetime left, and so brings no wake or new preload.
 - Whether an unload for a lifetime is inside the preload window goes by the time of the call.

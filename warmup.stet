@@ -71,7 +71,7 @@ pub type Planner<K: Key + Copy + Owned> {
   histories: Map<K, History>,
   // When each idle key next needs attention.
   timers: KeyedQueue<K, MonotonicTime>,
-  // When each idle resource's lifetime is over.
+  // When the lifetime is over of each load that no open use names.
   lifetimes: KeyedQueue<K, MonotonicTime>,
   // The resources that may be unloaded to make room.
   ranking: Ranking<K>,
@@ -94,7 +94,7 @@ pub type Planner<K: Key + Copy + Owned> {
         and known.size == resource.size
     }
   }
-  // Every unload comes from one of these three, and none ever holds a key that's in use.
+  // Every unload comes from one of these three, and only the last can hold a key that's in use.
   claim every key: K {
     if @pool.is_in_use(key) { not @timers.has(key) and not @ranking.has(key) }
   }
@@ -112,15 +112,17 @@ pub type Planner<K: Key + Copy + Owned> {
   }
   // Only a use records a gap, so nothing else can take a key off the default policy.
   claim every method except [begin_use, record_use] { @has_no_new_gaps(old self) }
-  // Only the passing of time leaves an idle resource past its lifetime.
+  // Only the passing of time leaves an unused load past its lifetime.
   claim every method except [move_to] {
     if (old self).has_none_outlived() { @has_none_outlived() }
   }
   // An unload on request needs no other cause, so no other call may pass for one.
   claim every method except [forget] { Planner.unload(cause: :request) never called }
   // A lost resource may be one that's in use. report_lost claims that it leaves all the others
-  // alone.
-  claim every method except [report_lost] { @pool.keeps_those_in_use(old @pool) }
+  // alone, and the calls that end lifetimes claim that they keep the rest.
+  claim every method except [report_lost, begin_use, end_use, advance, end_lifetimes, unload] {
+    @pool.keeps_those_in_use(old @pool)
+  }
 
 // Which resources go for space is judged in make_room, so nothing may go round it.
 claim never uses Planner.unload except [
@@ -194,8 +196,8 @@ fn Planner.from_saved(
 }
 
 // Reports that a resource is being used, which keeps it loaded until you pass the Use to end_use.
-// Uses of one key may overlap. If the use is cold, the actions include its load. If the key was
-// idle and its load's lifetime is over, the use is cold, and the old load is unloaded first.
+// Uses of one key may overlap. If the use is cold, the actions include its load. If the old load's
+// lifetime is over and no open use names it, the use is cold, and that load is unloaded first.
 pub fn Planner.begin_use(
   edit self,
   key: K,
@@ -203,12 +205,12 @@ pub fn Planner.begin_use(
   startup: Span,
   now: MonotonicTime,
 ) -> (Use<K>, List<Action<K>>) uses Random {
-  // This many actions come before the use begins, and each unloads an idle resource.
+  // This many actions come before the use begins, and each ends a lifetime.
   spec ended = (old @lifetimes).keys_up_to(max(old @now, now)).size
 
   claim ended <= result.1.size and (old self).only_end_lifetimes(result.1[..ended], @now)
   claim @is_safe(result.1[ended..]) and @is_loaded(key) and @caller.waiting_for is none
-  claim @has_none_outlived()
+  claim @has_none_outlived() and @keeps_all_but_outlived(old self)
   claim identical(
     @caller,
     (old @caller).at(now)
@@ -237,8 +239,10 @@ pub fn Planner.begin_use(
 
   @move_to(now)
   unloads = @end_lifetimes()
+  spec remaining = @pool
   use = @record_use(key, size, startup)
-  prove @pool.keeps_those_in_use(old @pool)
+  prove @pool.keeps_those_in_use(remaining)
+  prove @keeps_all_but_outlived(old self)
   prove @has_none_outlived()
   var actions = List<Action<K>>()
   wanted = @run_timers(edit actions)
@@ -261,6 +265,7 @@ pub fn Planner.end_use(edit self, use: Use<K>, now: MonotonicTime) -> List<Actio
     @is_safe(result)
       and not @pool.is_open(use)
       and @has_none_outlived()
+      and @keeps_all_but_outlived(old self)
       and identical(@caller, (old @caller).at(now).carry_out(result))
   } else {
     identical(self, old self)
@@ -280,9 +285,11 @@ pub fn Planner.end_use(edit self, use: Use<K>, now: MonotonicTime) -> List<Actio
     // There's nothing to do until the first stage ends, unless the plan skips that stage.
     @timers.set(use.key, if known.stage_at(@now) is :kept(until) { until } else { @now })
     if @pool.is_spare(use.key) { @ranking.add(use.key, @now) }
-    if @settings.lifetime is some(lifetime) and @pool.began_at(use.key) is some(began_at) {
-      @lifetimes.set(use.key, began_at + lifetime)
-    }
+  }
+
+  if @settings.lifetime is some(lifetime)
+      and @pool.unused_load_began_at(use.key) is some(began_at) {
+    @lifetimes.set(use.key, began_at + lifetime)
   }
 
   @advance(now)
@@ -291,7 +298,7 @@ pub fn Planner.end_use(edit self, use: Use<K>, now: MonotonicTime) -> List<Actio
 // Returns the actions that have come due. If it's called late, it skips those that no longer help.
 pub fn Planner.advance(edit self, now: MonotonicTime) -> List<Action<K>> {
   claim @is_safe(result) and identical(@caller, (old @caller).at(now).carry_out(result))
-  claim @has_none_outlived()
+  claim @has_none_outlived() and @keeps_all_but_outlived(old self)
 
   @move_to(now)
   var actions = @end_lifetimes()
@@ -302,8 +309,9 @@ pub fn Planner.advance(edit self, now: MonotonicTime) -> List<Action<K>> {
 }
 
 // Reports that a load failed, or that a resource went away by itself, as a connection may. Its
-// space is freed and its next use is cold. Uses that are open still have to be ended. Nothing
-// changes unless this load is the one now held, so a report may be late or repeated.
+// space is freed and its next use is cold. Uses that are open still have to be ended, and don't
+// keep a replacement past its lifetime, so begin a new one before you use that. Nothing changes
+// unless this load is the one now held, so a report may be late or repeated.
 pub fn Planner.report_lost(edit self, load: Load<K>) {
   claim if (old @caller).holds(load) {
     not @is_loaded(load.key) and identical(@caller, (old @caller).lose(load.key))
@@ -430,9 +438,7 @@ fn Planner.record_use(edit self, key: K, size: Size, startup: Span) -> Use<K> {
   }
 
   claim @is_in_use(key) and @pool.differs_only_at(key, old @pool)
-  claim every other: K {
-    other == key or @is_in_use(other) == (old self).is_in_use(other)
-  }
+  claim @pool.has_same_uses_apart_from(key, old @pool)
 
   claim @caller.waiting_for == (if result.start == :cold { result.load } else { none })
 
@@ -455,16 +461,17 @@ fn Planner.record_use(edit self, key: K, size: Size, startup: Span) -> Use<K> {
   use
 }
 
-// Unloads each idle resource whose lifetime is over. Its timer becomes due, so that it's tried for
-// a new preload if it's in its window.
+// Unloads each load whose lifetime is over, unless an open use names it. An idle key's timer
+// becomes due, so that it's tried for a new preload if it's in its window.
 fn Planner.end_lifetimes(edit self) -> List<Action<K>> {
   claim every key: K {
     @pool.resource(key)
       == if (old self).is_outlived(key, @now) { none } else { (old @pool).resource(key) }
   }
 
+  claim @has_none_outlived()
   claim result.size == (old @lifetimes).keys_up_to(@now).size
-  claim (old self).only_end_lifetimes(result, @now)
+  claim (old self).only_end_lifetimes(result, @now) and @is_safe(result)
   claim identical(@caller, (old @caller).carry_out(result))
   claim identical(@histories, old @histories)
 
@@ -472,7 +479,7 @@ fn Planner.end_lifetimes(edit self) -> List<Action<K>> {
   due = @lifetimes.keys_up_to(@now)
   for at, key in due {
     invariant actions.size == at
-    invariant (old self).only_end_lifetimes(actions, @now)
+    invariant (old self).only_end_lifetimes(actions, @now) and @is_safe(actions)
     invariant identical(@caller, (old @caller).carry_out(actions))
     invariant @pool.has_same_uses(old @pool)
     invariant every other: K {
@@ -480,7 +487,7 @@ fn Planner.end_lifetimes(edit self) -> List<Action<K>> {
     }
 
     @unload(key, :lifetime, edit actions)
-    @timers.set(key, @now)
+    if not @pool.is_in_use(key) { @timers.set(key, @now) }
     prove every other: K {
       if @pool.is_in_use(other) { not @timers.has(other) }
     }
@@ -668,7 +675,7 @@ fn Planner.make_room(edit self, keys: [K], space: i128, edit actions: List<Actio
 
 // Every unload is made here, and its caller has to prove that there's cause for it.
 fn Planner.unload(edit self, key: K, cause: Cause, edit actions: List<Action<K>>) {
-  proved require not @pool.is_in_use(key) and @has_cause(key, cause)
+  proved require @has_cause(key, cause) and (cause == :lifetime or not @pool.is_in_use(key))
   claim if (old self).is_safe(old actions) { @is_safe(actions) }
   claim stays_in_step(old @caller, old actions, @caller, actions)
   claim not @is_loaded(key) and @pool.differs_only_at(key, old @pool)
@@ -692,11 +699,13 @@ fn Planner.drop_history(edit self, key: K) {
   @histories.swap_remove(key)
 }
 
-// No action unloads a resource that's in use, and a call that preloads ends within the budget.
+// No action unloads a load that an open use names, or with no lifetime, a key that's in use. A call
+// that preloads ends within the budget.
 spec fn Planner.is_safe(self, actions: [Action<K>]) -> Bool {
   every action in actions {
     match action {
-      :unload(load) => not @pool.is_in_use(load.key)
+      :unload(load) => not @pool.is_named(load.key, load.id)
+        and (@settings.lifetime is not none or not @pool.is_in_use(load.key))
       :preload(_) => @pool.space_used <= @budget
       :load(load) => @pool.is_in_use(load.key)
     }
@@ -741,10 +750,22 @@ spec fn Planner.has_cause(self, key: K, cause: Cause) -> Bool {
   }
 }
 
-// When the caller's load of an idle key is due to be unloaded, if there's a lifetime.
+// A key that's in use only loses a load that no open use names, and whose lifetime is over.
+spec fn Planner.keeps_all_but_outlived(self, earlier: Planner<K>) -> Bool {
+  every key: K {
+    if @is_in_use(key) and earlier.pool.resource(key) is some(resource) and not @is_loaded(key) {
+      not @pool.is_named(key, resource.id)
+        and @settings.lifetime is some(lifetime)
+        and resource.began_at + lifetime <= @now
+    }
+  }
+}
+
+// When the caller's load is due to be unloaded, if there's a lifetime and no open use names it.
 spec fn Planner.lifetime_end(self, key: K) -> MonotonicTime? {
-  if @pool.is_in_use(key) { return none }
-  (try @caller.held.get(key)).began_at + (try @settings.lifetime)
+  resource = try @caller.held.get(key)
+  if @pool.is_named(key, resource.id) { return none }
+  resource.began_at + (try @settings.lifetime)
 }
 
 spec fn Planner.is_outlived(self, key: K, now: MonotonicTime) -> Bool {

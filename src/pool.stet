@@ -37,8 +37,9 @@ pub data Loaded { id: LoadId, size: Size, began_at: MonotonicTime, ready_at: Mon
 
 pub type Pool<K: Key + Copy + Owned> {
   loaded: Map<K, Loaded>,
-  // The number and token of each use that hasn't ended. A key with none has no entry.
-  open: Map<K, Set<(Int, Int)>>,
+  // The number and token of each use that hasn't ended, under the load that it names, which may
+  // since have been lost. A key or a load with none has no entry.
+  open: Map<K, Map<LoadId, Set<(Size, Int)>>>,
   // Uses are never refused, so this is wide enough for any number of the largest size.
   pub readonly space_used: i128,
   pub readonly use_count: Size,
@@ -48,6 +49,9 @@ pub type Pool<K: Key + Copy + Owned> {
   claim @space_used == @loaded.values().sum(resource => resource.size)
   claim @use_count == @counts.warm + @counts.loading + @counts.cold
   claim every _, resource in @loaded { resource.id.number < @next_id.number }
+  claim every _, loads in @open {
+    every _, uses in loads { not uses.is_empty() }
+  }
 
 pub fn Pool.new() -> Pool<K> {
   Pool {
@@ -66,8 +70,11 @@ pub fn Pool.is_loaded(self, key: K) -> Bool { @loaded.has(key) }
 // The load that's now held for a key.
 pub fn Pool.id_of(self, key: K) -> LoadId? { @loaded.get(key)?.id }
 
-// When the load that's now held for a key began.
-pub fn Pool.began_at(self, key: K) -> MonotonicTime? { @loaded.get(key)?.began_at }
+// When the load that's now held for a key began, unless an open use names it.
+pub fn Pool.unused_load_began_at(self, key: K) -> MonotonicTime? {
+  resource = try @loaded.get(key)
+  if @is_named(key, resource.id) { none } else { resource.began_at }
+}
 
 pub fn Pool.is_in_use(self, key: K) -> Bool {
   claim every use: Use<K> {
@@ -77,7 +84,19 @@ pub fn Pool.is_in_use(self, key: K) -> Bool {
   @open.has(key)
 }
 
-// Whether unloading the resource is allowed, and would free some space.
+// Whether an open use names this load.
+pub fn Pool.is_named(self, key: K, id: LoadId) -> Bool {
+  claim result == any use: Use<K> { use.key == key and use.load.id == id and @is_open(use) }
+
+  prove if @open.get(key) is some(loads) and loads.get(id) is some(uses) {
+    uses.keys().first() is some((number, token))
+      and @is_open(Use { key, start: :cold, load: Load { key, id }, number, token })
+  }
+
+  @open.get(key) is some(loads) and loads.has(id)
+}
+
+// Whether the resource may be unloaded for space, and that would free some.
 pub fn Pool.is_spare(self, key: K) -> Bool {
   claim result == (not @is_in_use(key) and @resource(key) is some(resource) and resource.size > 0)
 
@@ -85,7 +104,9 @@ pub fn Pool.is_spare(self, key: K) -> Bool {
 }
 
 pub fn Pool.is_open(self, use: Use<K>) -> Bool {
-  @open.get(use.key) is some(uses) and uses.has((use.number, use.token))
+  @open.get(use.key) is some(loads)
+    and loads.get(use.load.id) is some(uses)
+    and uses.has((use.number, use.token))
 }
 
 // Counts a use. If it's cold, its resource begins to load.
@@ -109,10 +130,7 @@ pub fn Pool.begin_use(edit self, key: K, size: Size, startup: Span, now: Monoton
   }
 
   claim @differs_only_at(key, old self)
-  claim every other: K {
-    @is_in_use(other) == (other == key or (old self).is_in_use(other))
-  }
-
+  claim @is_named(key, result.load.id) and @has_same_uses_apart_from(key, old self)
   claim every use: Use<K> {
     @is_open(use) == ((old self).is_open(use) or use.is_same_as(result))
   }
@@ -135,7 +153,7 @@ pub fn Pool.begin_use(edit self, key: K, size: Size, startup: Span, now: Monoton
 
   number = @use_count
   @use_count += 1
-  @open.get_or_insert(key, Set()).add((number, token))
+  @open.get_or_insert(key, Map()).get_or_insert(id, Set()).add((number, token))
   Use { key, start, load: Load { key, id }, number, token }
 }
 
@@ -145,12 +163,15 @@ pub fn Pool.end_use(edit self, use: Use<K>) {
     @is_open(other) == ((old self).is_open(other) and not other.is_same_as(use))
   }
 
-  claim every other: K {
-    other == use.key or @is_in_use(other) == (old self).is_in_use(other)
+  claim @has_same_uses_apart_from(use.key, old self)
+  claim every id: LoadId {
+    id == use.load.id or @is_named(use.key, id) == (old self).is_named(use.key, id)
   }
 
-  @open[use.key].swap_remove((use.number, use.token))
-  if @open[use.key].is_empty() { @open.swap_remove(use.key) }
+  edit loads = @open[use.key]
+  loads[use.load.id].swap_remove((use.number, use.token))
+  if loads[use.load.id].is_empty() { loads.swap_remove(use.load.id) }
+  if loads.is_empty() { @open.swap_remove(use.key) }
 }
 
 pub fn Pool.preload(
@@ -199,7 +220,10 @@ fn Pool.hold(edit self, key: K, resource: Loaded) {
 }
 
 pub spec fn Use.is_same_as(self, other: Use<K>) -> Bool {
-  @key == other.key and @number == other.number and @token == other.token
+  @key == other.key
+    and @load.id == other.load.id
+    and @number == other.number
+    and @token == other.token
 }
 
 // What's on record for a resource, or none if it isn't loaded.
@@ -227,6 +251,12 @@ pub spec fn is_counted_once(before: Counts, after: Counts, start: Start) -> Bool
 // No use has begun or ended, and no count has changed.
 pub spec fn Pool.has_same_uses(self, other: Pool<K>) -> Bool {
   identical(@open, other.open) and @counts == other.counts
+}
+
+pub spec fn Pool.has_same_uses_apart_from(self, key: K, earlier: Pool<K>) -> Bool {
+  every other: K {
+    other == key or identical(@open.get(other), earlier.open.get(other))
+  }
 }
 
 // Each resource that's in use, and was loaded earlier, is still loaded.

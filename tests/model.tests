@@ -379,8 +379,9 @@ fn compare(
     }
 
     // Of the latest loads, some are still held, and some have been replaced.
-    if rng.below(50) == 0 and not host.loads.is_empty() {
-      position = host.loads.size - 1 - rng.below(min(host.loads.size, 8))
+    if rng.below(25) == 0 and not host.loads.is_empty() {
+      var position = host.loads.size - 1 - rng.below(min(host.loads.size, 8))
+      if rng.below(2) == 0 and host.uses.last() is some(use) { position = use.load.id.number }
       key = host.loads[position].key
       host.lose(position)
       if edit model.items.get(key) is some(item) and not host.held.has(key) {
