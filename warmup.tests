@@ -300,6 +300,28 @@ test "uses may go over the budget, and the excess is unloaded when they end" {
   expect moves(planner.end_use(first, at(1m))) == [:unload("a")]
 }
 
+test "documents that are read just once don't push out a busy one" {
+  var planner = Planner<Text>.new(100), cold_count = 0
+  for count in 0..3600 {
+    _ = wait_until(edit planner, 10s * count)
+    if touch(edit planner, "a", 10s * count, 10, 1s).has(:load("a")) { cold_count += 1 }
+    _ = wait_until(edit planner, 10s * count + 5s)
+    _ = touch(edit planner, "new {count}", 10s * count + 5s, 10, 2s)
+  }
+
+  expect cold_count == 1
+}
+
+test "a key with no gap saves a tenth of its startup time, rounded down, and one with a gap half" {
+  var planner = Planner<Text>.new(100)
+  for time in [0s, 1m] { _ = touch(edit planner, "b", time, 40, 4s) }
+
+  // At a tie, b goes, since it was used longer ago.
+  (startup, lowest) = each((19s, "c"), (20s - 1us, "c"), (20s, "b"), (21s, "b"))
+  _ = touch(edit planner, "c", 2m, 40, startup)
+  expect touch(edit planner, "d", 3m, 40, 1s) == [:unload(lowest), :load("d")]
+}
+
 test "a key's rank falls as its use becomes less likely" {
   var planner = Planner<Text>.new(20), time = 0s
   for minutes in 0..=15 {
