@@ -175,6 +175,7 @@ pub spec fn History.saving_at(self, now: MonotonicTime) -> Duration {
   claim 0s <= result <= @startup
 
   (:kept(until) | :awaited(until)) = @stage_at(now) else return 0s
+  if @gaps.gap_count() == 0 { return @startup / 10 }
   if @plan.policy == :default { return @startup / 2 }
   @mean_saved(@possible_at(now), until) * 1us
 }

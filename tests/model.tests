@@ -48,6 +48,7 @@ fn Item.wait_avoided(self, gap: Duration, now: MonotonicTime) -> Duration {
 }
 
 fn Item.saving(self, now: MonotonicTime) -> Duration {
+  if @gaps.is_empty() { return @startup / 10 }
   if @plan.policy == :default { return @startup / 2 }
   idle = now - @idle_since
   var until = @plan.expire_after
