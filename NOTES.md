@@ -50,8 +50,10 @@ None.
   found gives the plan.
 - Of two quiet stretches, the longer one is used, or the earlier if they're the same length.
 - A learned plan has no pause if the pause would be no longer than the startup time.
-- A key with the default policy has an even chance of being used. For any other, the chance is the
-  recorded gaps that would end before its unload, out of one more than those that could still end.
+- A key with no recorded gap is expected to save a tenth of its startup time, rounded down. From its
+  first gap, a key with the default policy has an even chance of being used. For any other, the
+  chance is the recorded gaps that would end before its unload, out of one more than those that
+  could still end.
 - If a load wouldn't be ready at the end of a recorded gap, the wait that's left is taken off what
   that gap saves. A preload is judged as a load that begins now. The default policy ignores this.
 - Of two keys that save the same, the one whose latest use began earlier ranks lower.

@@ -329,27 +329,27 @@ test "a key's rank falls as its use becomes less likely" {
     _ = touch(edit planner, "irregular", time, 10, 10s)
   }
 
-  // These are new, so they have an even chance and save 3s each.
-  _ = touch(edit planner, "a", time, 10, 6s)
-  expect touch(edit planner, "b", time + 9m, 10, 6s) == [:unload("a"), :load("b")]
-  expect touch(edit planner, "c", time + 17m, 10, 6s) == [:unload("irregular"), :load("c")]
+  // These are new, so they have one chance in ten, and save 3s each.
+  _ = touch(edit planner, "a", time, 10, 30s)
+  expect touch(edit planner, "b", time + 9m, 10, 30s) == [:unload("a"), :load("b")]
+  expect touch(edit planner, "c", time + 17m, 10, 30s) == [:unload("irregular"), :load("c")]
 }
 
 test "a preload displaces others only if it saves more than all of them" {
   var planner = Planner<Text>.new(10)
   train_hourly(edit planner, "a")  // It saves ten elevenths of 2s.
-  startup = each(1.8s, 1.9s)       // Each of these saves half.
+  startup = each(9s, 9.5s)         // Each of these saves a tenth.
   for key in ["b", "c"] { _ = touch(edit planner, key, 10h + 50m, 5, startup) }
   expect moves(planner.advance(at(10h + 55m)))
-    == if startup == 1.8s { [:unload("b"), :unload("c"), :preload("a")] } else { [] }
+    == if startup == 9s { [:unload("b"), :unload("c"), :preload("a")] } else { [] }
 }
 
 test "a preload doesn't have to beat what's spared" {
   var planner = Planner<Text>.new(100)
   train_hourly(edit planner, "a", 60, 20s)  // It saves 18.2s.
   _ = wait_until(edit planner, 10h + 50m)
-  _ = touch(edit planner, "b", 10h + 50m, 10, 18s)  // This saves 9s.
-  _ = touch(edit planner, "c", 10h + 50m, 90, 20s)  // This saves 10s.
+  _ = touch(edit planner, "b", 10h + 50m, 10, 90s)   // This saves 9s.
+  _ = touch(edit planner, "c", 10h + 50m, 90, 100s)  // This saves 10s.
   due = 10h + 52m + 4s
   expect wait_until(edit planner, 11h - 1s) == [(due, :unload("c")), (due, :preload("a"))]
   expect planner.begin_use("a", 60, 20s, at(11h)).0.start == :warm
@@ -358,8 +358,8 @@ test "a preload doesn't have to beat what's spared" {
 test "a preload looks past small resources that together save more than it does" {
   var planner = Planner<Text>.new(100)
   train_hourly(edit planner, "a", 60, 20s)
-  for key in ["b", "c", "d"] { _ = touch(edit planner, key, 10h + 50m, 10, 18s) }
-  _ = touch(edit planner, "large", 10h + 50m, 70, 20s)
+  for key in ["b", "c", "d"] { _ = touch(edit planner, key, 10h + 50m, 10, 90s) }
+  _ = touch(edit planner, "large", 10h + 50m, 70, 100s)
   expect moves(planner.advance(at(10h + 55m))) == [:unload("large"), :preload("a")]
 }
 
@@ -375,7 +375,7 @@ test "a preload that's too late to save much doesn't displace what saves more" {
   train_slow_starter(edit planner)
 
   // This saves 90s. The preload finds no room until it has ended.
-  (use, _) = planner.begin_use("other", 10, 3m, at(102m))
+  (use, _) = planner.begin_use("other", 10, 15m, at(102m))
   (ended_at, is_early) = each((106m, true), (109m + 30s, false))
   expect moves(planner.end_use(use, at(ended_at)))
     == if is_early { [:unload("other"), :preload("model")] } else { [] }
@@ -384,7 +384,7 @@ test "a preload that's too late to save much doesn't displace what saves more" {
 test "a load that won't be ready in time ranks by the part that will be done" {
   var planner = Planner<Text>.new(20)
   train_slow_starter(edit planner)
-  _ = touch(edit planner, "other", 102m, 10, 3m)  // This saves 90s.
+  _ = touch(edit planner, "other", 102m, 10, 15m)  // This saves 90s.
   (preloaded_at, lowest) = each((106m, "other"), (109m + 30s, "model"))
   expect moves(planner.advance(at(preloaded_at))) == [:preload("model")]
   expect touch(edit planner, "new", 109m + 40s) == [:unload(lowest), :load("new")]

@@ -119,6 +119,9 @@ pub fn History.expected_saving(self, now: MonotonicTime) -> Duration {
   claim result == @saving_at(now)
 
   (:kept(until) | :awaited(until)) = @stage_at(now) else return 0s
+
+  // A key that has never returned has one chance in ten. From its first gap, the chance is even.
+  if @gaps.gap_count() == 0 { return @startup / 10 }
   if @plan.policy == :default { return @startup / 2 }
 
   // One is added for a gap that's longer than any so far, so a short record is trusted less.
@@ -219,7 +222,8 @@ proof fn total_is_bounded(known: History, bins: [Bin], unload_at: MonotonicTime,
 }
 
 pub proof fn saves_within_time_left(known: History, now: MonotonicTime) {
-  require known.plan.policy != :default and known.ready_at == now + known.startup
+  require known.plan.policy != :default and known.gaps.gap_count() > 0
+  require known.ready_at == now + known.startup
   claim known.saving_at(now) <= known.time_left(now)
     or known.ready_at == MonotonicTime.distant_future()
 
