@@ -602,6 +602,12 @@ fn Planner.try_preload(edit self, key: K, saving: Duration, edit actions: List<A
     or @now + @histories[key].startup == MonotonicTime.distant_future()
   claim @keeps_what_fits(old self)
   claim @gives_up_less_than(saving, old actions, actions)
+
+  // If it wouldn't fit even with every idle resource gone, none of them is looked at.
+  claim if (old @pool).total_in_use() + (old @histories)[key].size > @budget {
+    Ranking.lowest never called and identical(@ranking, old @ranking)
+  }
+
   claim every other: K {
     if other != key and @is_loaded(other) { (old self).is_loaded(other) }
   }

@@ -229,6 +229,11 @@ pub spec fn Use.is_same_as(self, other: Use<K>) -> Bool {
 // What's on record for a resource, or none if it isn't loaded.
 pub spec fn Pool.resource(self, key: K) -> Loaded? { @loaded.get(key) }
 
+// The total size of the resources whose keys are in use, which can't be unloaded for space.
+pub spec fn Pool.total_in_use(self) -> Int {
+  @loaded.entry_list().sum(entry => if @open.has(entry.key) { entry.value.size } else { 0 })
+}
+
 // Every other resource is as it was, and the space used has changed only by this one's size.
 pub spec fn Pool.differs_only_at(self, key: K, earlier: Pool<K>) -> Bool {
   @space_used - (@resource(key)?.size else 0)
