@@ -604,7 +604,7 @@ fn Planner.try_preload(edit self, key: K, saving: Duration, edit actions: List<A
   claim @gives_up_less_than(saving, old actions, actions)
 
   // If it wouldn't fit even with every idle resource gone, none of them is looked at.
-  claim if (old @pool).total_in_use() + (old @histories)[key].size > @budget {
+  claim if (old @pool).space_in_use + (old @histories)[key].size > @budget {
     Ranking.lowest never called and identical(@ranking, old @ranking)
   }
 
@@ -616,7 +616,10 @@ fn Planner.try_preload(edit self, key: K, saving: Duration, edit actions: List<A
   claim stays_in_step(old @caller, old actions, @caller, actions)
 
   size = @histories[key].size
-  @displace(@pool.space_used + size - @budget, saving, edit actions)
+  if @pool.space_in_use + size <= @budget {
+    @displace(@pool.space_used + size - @budget, saving, edit actions)
+  }
+
   if @pool.space_used + size > @budget {
     @timers.set(key, @histories[key].next_try(@now))
     return

@@ -35,18 +35,24 @@ pub type Use<K: Key + Copy + Owned> {
 
 pub data Loaded { id: LoadId, size: Size, began_at: MonotonicTime, ready_at: MonotonicTime }
 
+// The number and token of each of a key's uses that hasn't ended, under the load that it names,
+// which may since have been lost.
+type OpenUses = Map<LoadId, Set<(Size, Int)>>
+
 pub type Pool<K: Key + Copy + Owned> {
   loaded: Map<K, Loaded>,
-  // The number and token of each use that hasn't ended, under the load that it names, which may
-  // since have been lost. A key or a load with none has no entry.
-  open: Map<K, Map<LoadId, Set<(Size, Int)>>>,
+  // A key or a load with no open use has no entry.
+  open: Map<K, OpenUses>,
   // Uses are never refused, so this is wide enough for any number of the largest size.
   pub readonly space_used: i128,
+  // The part of that whose keys are in use, and so can't be unloaded for space.
+  pub readonly space_in_use: i128,
   pub readonly use_count: Size,
   pub readonly counts: Counts,
   pub readonly next_id: LoadId,
 }
   claim @space_used == @loaded.values().sum(resource => resource.size)
+  claim @space_in_use == total_in_use(@loaded, @open)
   claim @use_count == @counts.warm + @counts.loading + @counts.cold
   claim every _, resource in @loaded { resource.id.number < @next_id.number }
   claim every _, loads in @open {
@@ -58,6 +64,7 @@ pub fn Pool.new() -> Pool<K> {
     loaded: Map(),
     open: Map(),
     space_used: 0,
+    space_in_use: 0,
     use_count: 0,
     counts: Counts {},
     next_id: LoadId { number: 0, token: 0 },
@@ -153,6 +160,7 @@ pub fn Pool.begin_use(edit self, key: K, size: Size, startup: Span, now: Monoton
 
   number = @use_count
   @use_count += 1
+  if not @open.has(key) { @space_in_use += size }
   @open.get_or_insert(key, Map()).get_or_insert(id, Set()).add((number, token))
   Use { key, start, load: Load { key, id }, number, token }
 }
@@ -171,7 +179,10 @@ pub fn Pool.end_use(edit self, use: Use<K>) {
   edit loads = @open[use.key]
   loads[use.load.id].swap_remove((use.number, use.token))
   if loads[use.load.id].is_empty() { loads.swap_remove(use.load.id) }
-  if loads.is_empty() { @open.swap_remove(use.key) }
+  if loads.is_empty() {
+    @open.swap_remove(use.key)
+    @space_in_use -= @loaded.get(use.key)?.size else 0
+  }
 }
 
 pub fn Pool.preload(
@@ -197,6 +208,7 @@ pub fn Pool.release(edit self, key: K) -> LoadId? {
 
   resource = try @loaded.swap_remove(key)
   @space_used -= resource.size
+  if @open.has(key) { @space_in_use -= resource.size }
   resource.id
 }
 
@@ -215,8 +227,9 @@ fn Pool.new_id(edit self) -> LoadId {
 fn Pool.hold(edit self, key: K, resource: Loaded) {
   proved require resource.id.number < @next_id.number
 
-  if @loaded.put(key, resource) is some(earlier) { @space_used -= earlier.size }
-  @space_used += resource.size
+  growth = resource.size - (@loaded.put(key, resource)?.size else 0)
+  @space_used += growth
+  if @open.has(key) { @space_in_use += growth }
 }
 
 pub spec fn Use.is_same_as(self, other: Use<K>) -> Bool {
@@ -229,9 +242,8 @@ pub spec fn Use.is_same_as(self, other: Use<K>) -> Bool {
 // What's on record for a resource, or none if it isn't loaded.
 pub spec fn Pool.resource(self, key: K) -> Loaded? { @loaded.get(key) }
 
-// The total size of the resources whose keys are in use, which can't be unloaded for space.
-pub spec fn Pool.total_in_use(self) -> Int {
-  @loaded.entry_list().sum(entry => if @open.has(entry.key) { entry.value.size } else { 0 })
+spec fn total_in_use<K: Key + Copy + Owned>(loaded: Map<K, Loaded>, open: Map<K, OpenUses>) -> Int {
+  loaded.entry_list().sum(entry => if open.has(entry.key) { entry.value.size } else { 0 })
 }
 
 // Every other resource is as it was, and the space used has changed only by this one's size.

@@ -27,6 +27,19 @@ test "the space used follows each resource's latest size" {
   expect pool.space_used == 7
 }
 
+test "the space in use is that of the loads whose keys have any open use" {
+  var pool = Pool<Text>.new()
+  _ = pool.preload("idle", 20, at(0s), at(0s))
+  hung = pool.begin_use("a", 5, 2s, at(0s))
+  expect pool.space_in_use == 5
+  _ = pool.release("a")
+  expect pool.space_in_use == 0
+  pool.end_use(pool.begin_use("a", 7, 2s, at(0s)))
+  expect pool.space_in_use == 7
+  pool.end_use(hung)
+  expect pool.space_in_use == 0 and pool.space_used == 27
+}
+
 test "many resources of the largest size can be in use" {
   var pool = Pool<Int>.new()
   for key in 0..1024 { _ = pool.begin_use(key, 1 << 56, 0s, at(0s)) }
