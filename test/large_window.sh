@@ -10,7 +10,9 @@ stet build bench/window.stet -o "$work/window"
 check() {
   timeout 60 "$work/window" 50000 50000 "$1" "$2" > "$work/printed.txt"
   cat "$work/printed.txt"
-  awk '$1 < 10000 && $4 == 10 && $7 == 0 { is_right = 1 } END { exit !is_right }' "$work/printed.txt"
+  read -r ms rest < "$work/printed.txt"
+  test "$ms" -lt 10000
+  test "$rest" = "ms for 10 wakes and 0 preloads"
 }
 
 check 50000 0
