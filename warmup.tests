@@ -1,6 +1,6 @@
 import sim
 import tasks
-import ./tests/moves { Move, moves }
+import ./tests/helpers { Move, moves }
 
 fn at(time: Duration) -> MonotonicTime { MonotonicTime.distant_past() + time }
 

@@ -18,7 +18,13 @@ fn wait_until(edit planner: Planner<Text>, time: MonotonicTime) -> (Int, Int) {
   (wake_count, preload_count)
 }
 
-fn touch(edit planner: Planner<Text>, key: Text, size: Size, startup: Span, now: MonotonicTime) {
+fn wait_and_touch(
+  edit planner: Planner<Text>,
+  key: Text,
+  size: Size,
+  startup: Span,
+  now: MonotonicTime,
+) {
   _ = wait_until(edit planner, now)
   (use, _) = planner.begin_use(key, size, startup, now)
   _ = planner.end_use(use, now)
@@ -35,14 +41,14 @@ fn main() -> u8 {
   midnight = Clock.monotonic()
   for hour in 0..=10 {
     for key in 0..hourly_count {
-      touch(edit planner, "hourly-{key}", hourly_size, 20s, midnight + 1h * hour)
+      wait_and_touch(edit planner, "hourly-{key}", hourly_size, 20s, midnight + 1h * hour)
     }
   }
 
   _ = wait_until(edit planner, midnight + 10h + 51m)
   _ = planner.begin_use("open", open_size, 20s, midnight + 10h + 51m)
   for key in 0..idle_count {
-    touch(edit planner, "idle-{key}", 1, 1s, midnight + 10h + 52m)
+    wait_and_touch(edit planner, "idle-{key}", 1, 1s, midnight + 10h + 52m)
   }
 
   start = Clock.monotonic()

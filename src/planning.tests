@@ -1,4 +1,5 @@
 import random
+import ../tests/helpers { times_of }
 
 fn histogram_of(gaps: [Duration]) -> Histogram {
   var histogram = Histogram.new()
@@ -109,22 +110,14 @@ test "one early gap and one outage don't spoil a pattern" {
   expect plan_of(List.filled(10, 1h) + [20m, 90h]) == plan_of(List.filled(12, 1h))
 }
 
-// The times of a plan for a startup of 20s, to the nearest tenth of a second.
-fn times_for(gaps: [Duration]) -> List<Duration> {
-  plan = plan_of(gaps, 20s)
-  pause = plan.pause else panic("no pause")
-  times: List<Duration> = [pause.unload_after, pause.preload_after, plan.expire_after]
-  times.map(time => (time + 50ms).round_down(100ms))
-}
-
 test "gaps that show no pattern are judged again with fewer outliers" {
   gaps = List.filled(93, 1h) + [9h, 9h, 9h, 10h, 10h, 11h, each(11h, 90h)]
-  expect times_for(gaps) == [4035.7s, 28235.1s, 39977.5s]
+  expect times_of(plan_of(gaps, 20s)) == [4035.7s, 28235.1s, 39977.5s]
 }
 
 test "gaps that show a pattern aren't judged again" {
   gaps = List.filled(94, 1h) + [9h, 9h, 9h, 9h, 10h, 10h]
-  expect times_for(gaps) == [4035.7s, 28235.1s, 36260.8s]
+  expect times_of(plan_of(gaps, 20s)) == [4035.7s, 28235.1s, 36260.8s]
 }
 
 test "a job that sometimes skips a run is ready for either run" {

@@ -1,4 +1,4 @@
-fn at(time: Duration) -> MonotonicTime { MonotonicTime.distant_past() + time }
+import ../tests/helpers { at }
 
 test "a use is cold, then still loading until the startup time has passed, and then warm" {
   var pool = Pool<Text>.new()

@@ -3,8 +3,8 @@
 
 import random
 import warmup { Action, Capacity, Lifetime, Percent, Plan, Settings, Span }
+import ./helpers { Move, moves }
 import ./host { Host, Name }
-import ./moves { Move, moves }
 import ./plans { Stretch, bin_around, plain_plan, plain_window_end }
 
 data Item {

@@ -2,42 +2,8 @@
 // just started, so a restored key's last use is earlier than any time that it can show.
 
 import codec
-import warmup { Counts, Load, Plan, Planner, Settings, Span, Start }
-import ./moves { Move, moves }
-
-fn at(time: Duration) -> MonotonicTime { MonotonicTime.distant_past() + time }
-
-fn in_tenths(time: Duration) -> Duration { (time + 50ms).round_down(100ms) }
-
-// Calls advance at each wake up to a time, and returns what was done, and when.
-fn wait_until(edit planner: Planner<Text>, time: Duration) -> List<(Duration, Move<Text>)> {
-  var done = List<(Duration, Move<Text>)>()
-  while planner.next_wake() is some(wake) and wake <= at(time) {
-    done += moves(planner.advance(wake)).map(move => (in_tenths(wake - at(0s)), move))
-  }
-
-  done
-}
-
-// Waits until a time, and makes a use that ends at once.
-fn touch(
-  edit planner: Planner<Text>,
-  key: Text,
-  time: Duration,
-  size: Size = 60,
-  startup: Span = 20s,
-) -> Start {
-  _ = wait_until(edit planner, time)
-  (use, _) = planner.begin_use(key, size, startup, at(time))
-  _ = planner.end_use(use, at(time))
-  use.start
-}
-
-fn hourly() -> Planner<Text> {
-  var planner = Planner<Text>.new(100)
-  for hour in 0..=10 { _ = touch(edit planner, "a", 1h * hour) }
-  planner
-}
+import warmup { Counts, Load, Plan, Planner, Settings, Start }
+import ./helpers { at, hourly, moves, times_of, touch, wait_and_touch, wait_until }
 
 fn hourly_save() -> List<u8> { hourly().save(at(10h + 20m)) }
 
@@ -50,25 +16,20 @@ fn restore(
   Planner<Text>.restore(save, age, at(0s), budget, settings)
 }
 
-fn times_of(plan: Plan) -> List<Duration> {
-  pause = plan.pause else panic("the plan has no pause")
-  [pause.unload_after, pause.preload_after, plan.expire_after].map(in_tenths)
-}
-
 test "a restored key has its gaps and plan, and is preloaded for its next use" {
   start = each(0s, 1s, 1000h)
   var planner = Planner<Text>.restore(hourly_save(), 10m, at(start), 100)
   expect planner.space_used() == 0 and planner.counts() == Counts {}
   expect planner.gap_count("a") == 10 and planner.plan("a") == hourly().plan("a")
   expect times_of(planner.plan("a")) == [10s, 3124.7s, 4035.7s]
-  expect wait_until(edit planner, start + 30m) == [(start + 1324.7s, :preload("a"))]
-  expect touch(edit planner, "a", start + 30m) == :warm
+  expect wait_until(edit planner, start + 30m) == [(start + 1324.7s, "[preload a #0]")]
+  expect wait_and_touch(edit planner, "a", start + 30m).start == :warm
   expect planner.gap_count("a") == 11
 }
 
 test "a negative age counts as zero" {
   var planner = restore(hourly_save(), -5m)
-  expect wait_until(edit planner, 40m) == [(1924.7s, :preload("a"))]
+  expect wait_until(edit planner, 40m) == [(1924.7s, "[preload a #0]")]
 }
 
 test "a key that's restored in its preload window is due at once" {
@@ -81,7 +42,7 @@ test "a key that's restored after its window isn't preloaded, and its next use r
   var planner =
     restore(hourly_save(), 70m, settings: Settings { default_keep_alive: each(10m, 3h) })
   expect wait_until(edit planner, 30m) == []
-  expect touch(edit planner, "a", 30m) == :cold
+  expect wait_and_touch(edit planner, "a", 30m).start == :cold
   expect planner.gap_count("a") == 11
 }
 
@@ -91,7 +52,7 @@ test "a key that would have been forgotten is left out" {
 
   var planner = restore(hourly_save(), each(limit, 24h * 35, 1us * Int.max_value()))
   expect planner.gap_count("a") == 0 and planner.next_wake() is none
-  _ = touch(edit planner, "a", 0s)
+  _ = wait_and_touch(edit planner, "a", 0s)
   expect planner.gap_count("a") == 0
 }
 
@@ -102,30 +63,33 @@ test "the new settings decide what's forgotten, and a key has to have expired to
 }
 
 test "restored preloads compete by rank, and then by the order of their latest uses" {
-  (budget, startup, preloaded) =
-    each((100, 10s, "a"), (120, 10s, "a b"), (50, 10s, ""), (100, 20s, "b"))
+  (budget, startup, preloads) = each(
+    (100, 10s, "[preload a #0]"),
+    (120, 10s, "[preload a #0, preload b #1]"),
+    (50, 10s, "[]"),
+    (100, 20s, "[preload b #0]"),
+  )
   var earlier = Planner<Text>.new(100)
   for hour in 0..=10 {
-    _ = touch(edit earlier, "a", 1h * hour)
-    _ = touch(edit earlier, "b", 1h * hour, 60, startup)
+    _ = wait_and_touch(edit earlier, "a", 1h * hour)
+    _ = wait_and_touch(edit earlier, "b", 1h * hour, 60, startup)
   }
 
   var planner = restore(earlier.save(at(10h + 20m)), 35m, budget)
-  expect wait_until(edit planner, 12m)
-    == preloaded.words().map(key => (0s, Move<Text>.preload(key)))
+  expect wait_until(edit planner, 12m) == if preloads == "[]" { [] } else { [(0s, preloads)] }
 }
 
 test "a key that now has too few gaps gets the default policy" {
   var planner = restore(hourly_save(), 35m, settings: Settings { min_gaps: 11 })
   expect planner.plan("a") == Plan { policy: :default, expire_after: 10m }
   expect wait_until(edit planner, 5m) == []
-  expect touch(edit planner, "a", 5m) == :cold
+  expect wait_and_touch(edit planner, "a", 5m).start == :cold
   expect planner.plan("a").policy == :learned
 }
 
 test "a key that now has too many gaps keeps the latest" {
   var earlier = hourly()
-  for count in 1..=10 { _ = touch(edit earlier, "a", 10h + 5m * count) }
+  for count in 1..=10 { _ = wait_and_touch(edit earlier, "a", 10h + 5m * count) }
   planner = restore(earlier.save(at(10h + 50m)), 0s, settings: Settings { max_gaps: 10 })
   expect planner.gap_count("a") == 10
   expect times_of(planner.plan("a")) == [10s, 241.2s, 10m]
@@ -134,7 +98,7 @@ test "a key that now has too many gaps keeps the latest" {
 test "a daily job becomes warm although the planner is restarted each night" {
   var planner = Planner<Text>.new(100), starts = List<Start>()
   for _ in 0..30 {
-    starts.push(touch(edit planner, "a", 6h, 1, 5s))
+    starts.push(wait_and_touch(edit planner, "a", 6h, 1, 5s).start)
     _ = wait_until(edit planner, 24h - 1m)
     planner = restore(planner.save(at(24h - 1m)), 1m)
   }
@@ -172,7 +136,7 @@ test "a loss from before the save doesn't count" {
   var earlier = restore(hourly().save(at(10h)), 0s)
   earlier.report_lost(first_preload(edit earlier))
   var planner = restore(earlier.save(at(55m)), 0s)
-  expect wait_until(edit planner, 0s) == [(0s, :preload("a"))]
+  expect wait_until(edit planner, 0s) == [(0s, "[preload a #0]")]
 }
 
 test "a time before the restore counts as the restore's" {
@@ -184,7 +148,7 @@ test "keys with odd characters come back, and nothing but the whole save is acce
   keys: List<Text> = ["", "naïve 🔑", "a \"quote\", and\na line"]
   var earlier = Planner<Text>.new(100)
   for count, key in keys {
-    for _ in 0..count + 2 { _ = touch(edit earlier, key, 0s) }
+    for _ in 0..count + 2 { _ = wait_and_touch(edit earlier, key, 0s) }
   }
 
   save = earlier.save(at(0s))
@@ -227,8 +191,8 @@ test "with the same settings and the true age, restarts don't change what's lear
     }
 
     time += gap
-    _ = touch(edit steady, key, time)
-    _ = touch(edit restarted, key, time - restored_at)
+    _ = wait_and_touch(edit steady, key, time)
+    _ = wait_and_touch(edit restarted, key, time - restored_at)
     expect restarted.plan(key) == steady.plan(key)
     expect restarted.save(at(time - restored_at)) == steady.save(at(time))
   }
@@ -251,10 +215,14 @@ test "a save of version 1 with text keys is still read, and is what the same cal
   var planner = restore(save, 10m)
   expect planner.gap_count("a") == 10 and planner.gap_count("naïve 🔑") == 2
   expect times_of(planner.plan("a")) == [10s, 3124.7s, 4035.7s]
-  expect wait_until(edit planner, 30m) == [(1324.7s, :preload("a"))] and planner.space_used() == 60
+  expect wait_until(edit planner, 30m) == [(1324.7s, "[preload a #0]")]
+    and planner.space_used() == 60
 
   var earlier = hourly()
-  for time in [1m, 1m + 1s, 1m + 3s] { _ = touch(edit earlier, "naïve 🔑", 10h + time, 1, 5s) }
+  for time in [1m, 1m + 1s, 1m + 3s] {
+    _ = wait_and_touch(edit earlier, "naïve 🔑", 10h + time, 1, 5s)
+  }
+
   expect codec.hex(earlier.save(at(10h + 20m))) == text_save
   expect restore(save, 0s).save(at(0s)) == earlier.save(at(10h + 20m))
 }
@@ -262,10 +230,7 @@ test "a save of version 1 with text keys is still read, and is what the same cal
 test "a save of version 1 with whole-number keys is still read, and is what the same calls write" {
   keys = [Int.max_value(), 0, Int.min_value()]
   var earlier = Planner<Int>.new(100)
-  for hour in 0..6 {
-    (use, _) = earlier.begin_use(keys[hour % 3], 1, 1s, at(1h * hour))
-    _ = earlier.end_use(use, at(1h * hour))
-  }
+  for hour in 0..6 { _ = touch(edit earlier, keys[hour % 3], 1h * hour, 1, 1s) }
 
   save = codec.from_hex(int_save) else panic("not hex")
   planner = Planner<Int>.restore(save, 0s, at(0s), 100)

@@ -1,6 +1,7 @@
 // Judges what's left after room is made, without following how the planner chooses.
 
-import warmup { Planner, Span, Start }
+import warmup { Planner }
+import ./helpers { at, touch, wait_and_touch }
 
 data Resource { size: u8, seconds: u8 }
 
@@ -9,14 +10,12 @@ test "nothing goes that would fit, and a lower resource stays only if it does" (
   percent: u8,
 ) {
   budget = idle.sum(resource => Int(resource.size))
-  now = MonotonicTime.distant_past()
   var planner = Planner<Int>.new(budget)
   for key, resource in idle {
-    (use, _) = planner.begin_use(key, resource.size, 1s * resource.seconds, now)
-    _ = planner.end_use(use, now)
+    _ = touch(edit planner, key, 0s, resource.size, 1s * resource.seconds)
   }
 
-  _ = planner.begin_use(idle.size, budget * percent / 200, 1s, now)
+  _ = planner.begin_use(idle.size, budget * percent / 200, 1s, at(0s))
   room_left = budget - planner.space_used()
   for key, resource in idle {
     if planner.is_loaded(key) {
@@ -39,22 +38,14 @@ test "keys that never return don't push out one that has, unless they're far slo
   (period, startup) = (1s + 1s * period_seconds, 1ms + 1ms * startup_ms)
   var planner = Planner<Int>.new(2 + extra_room % 10), next_key = 1
   for count in 0..15 {
-    now = MonotonicTime.distant_past() + period * count
-    start = touch(edit planner, 0, startup, now)
+    time = period * count
+    start = wait_and_touch(edit planner, 0, time, 1, startup).start
 
     // Its second use records its first gap.
     if count >= 2 { expect start == :warm }
     for percent in others {
-      _ = touch(edit planner, next_key, startup * percent / 100, now + period / 2)
+      _ = wait_and_touch(edit planner, next_key, time + period / 2, 1, startup * percent / 100)
       next_key += 1
     }
   }
-}
-
-// Waits until a time, and makes a use of size 1 that ends at once.
-fn touch(edit planner: Planner<Int>, key: Int, startup: Span, now: MonotonicTime) -> Start {
-  while planner.next_wake() is some(wake) and wake <= now { _ = planner.advance(wake) }
-  (use, _) = planner.begin_use(key, 1, startup, now)
-  _ = planner.end_use(use, now)
-  use.start
 }
