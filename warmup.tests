@@ -1,36 +1,6 @@
 import sim
 import tasks
-import ./tests/helpers { Move, moves }
-
-fn at(time: Duration) -> MonotonicTime { MonotonicTime.distant_past() + time }
-
-// Makes a use that ends as soon as it begins, and returns the actions of both calls.
-fn touch(
-  edit planner: Planner<Text>,
-  key: Text,
-  time: Duration,
-  size: Size = 10,
-  startup: Span = 2s,
-) -> List<Move<Text>> {
-  (use, actions) = planner.begin_use(key, size, startup, at(time))
-  moves(actions + planner.end_use(use, at(time)))
-}
-
-// Calls advance at each wake up to a time, and returns what was done, with the second that it was
-// in.
-fn wait_until(edit planner: Planner<Text>, time: Duration) -> List<(Duration, Move<Text>)> {
-  var done = List<(Duration, Move<Text>)>()
-  while planner.next_wake() is some(wake) and wake <= at(time) {
-    done += moves(planner.advance(wake)).map(move => ((wake - at(0s)) / 1s * 1s, move))
-  }
-
-  done
-}
-
-// Gives a key ten gaps of an hour, with the last use at 10h.
-fn train_hourly(edit planner: Planner<Text>, key: Text, size: Size = 10, startup: Span = 2s) {
-  for hour in 0..=10 { _ = touch(edit planner, key, 1h * hour, size, startup) }
-}
+import ./tests/helpers { Move, at, hourly, moves, touch, wait_and_touch, wait_until }
 
 test "the default settings are those in README.md" {
   expect Settings {} == Settings {
@@ -71,7 +41,7 @@ test "a negative size or time span, or a setting that's out of range, panics" {
 test "a new key is loaded, and kept for the default time" {
   var planner = Planner<Text>.new(100)
   expect planner.plan("a") == Plan { policy: :default, expire_after: 10m }
-  expect touch(edit planner, "a", 0s) == [:load("a")]
+  expect touch(edit planner, "a", 0s, 10, 2s).moves == [:load("a")]
   expect planner.next_wake() == at(10m)
   expect planner.advance(at(10m - 1us)) == []
   expect moves(planner.advance(at(10m))) == [:unload("a")]
@@ -80,15 +50,15 @@ test "a new key is loaded, and kept for the default time" {
 
 test "uses are counted as cold, still loading and warm" {
   var planner = Planner<Text>.new(100)
-  for time in [0s, 1s, 2s, 9m] { _ = touch(edit planner, "a", time) }
+  for time in [0s, 1s, 2s, 9m] { _ = touch(edit planner, "a", time, 10, 2s) }
   expect planner.counts() == Counts { warm: 2, loading: 1, cold: 1 }
 }
 
 test "a resource stays loaded for as long as any of its uses lasts" {
   var planner = Planner<Text>.new(100)
-  _ = touch(edit planner, "a", 0s)
+  _ = touch(edit planner, "a", 0s, 10, 2s)
   (long, _) = planner.begin_use("a", 10, 2s, at(1m))
-  expect touch(edit planner, "a", 2m) == []
+  expect touch(edit planner, "a", 2m, 10, 2s).moves == []
   expect planner.advance(at(100h)) == [] and planner.next_wake() is none
   expect planner.end_use(long, at(100h)) == []
   expect planner.next_wake() == at(100h + 10m)
@@ -127,21 +97,20 @@ test "none of many planners accepts another's use" {
 
 test "a use is warm if its unload was overdue, since nobody has unloaded it" {
   var planner = Planner<Text>.new(100)
-  _ = touch(edit planner, "a", 0s)
-  expect touch(edit planner, "a", 1h) == []
+  _ = touch(edit planner, "a", 0s, 10, 2s)
+  expect touch(edit planner, "a", 1h, 10, 2s).moves == []
   expect planner.counts().warm == 1
 }
 
 test "a time that's out of order counts as the latest one" {
   var planner = Planner<Text>.new(100)
-  _ = touch(edit planner, "a", 1h)
-  _ = touch(edit planner, "a", 0s)
+  _ = touch(edit planner, "a", 1h, 10, 2s)
+  _ = touch(edit planner, "a", 0s, 10, 2s)
   expect planner.next_wake() == at(1h + 10m)
 }
 
 test "an hourly key is unloaded, preloaded, and then expires if its use doesn't come" {
-  var planner = Planner<Text>.new(100)
-  train_hourly(edit planner, "a")
+  var planner = hourly(size: 10, startup: 2s)
   expect moves(planner.advance(at(10h + 10s))) == [:unload("a")]
   expect planner.advance(at(10h + 50m)) == []
   expect moves(planner.advance(at(10h + 55m))) == [:preload("a")]
@@ -153,27 +122,18 @@ test "an hourly key is unloaded, preloaded, and then expires if its use doesn't 
 test "a busy key stays loaded through its short lulls" {
   var planner = Planner<Text>.new(100), time = 0s
   for count in 1..=1000 {
-    _ = wait_until(edit planner, time)
-    _ = touch(edit planner, "a", time, 1, 60s)
+    _ = wait_and_touch(edit planner, "a", time, 1, 60s)
     time += if count % 25 == 0 { 30s } else { 1s }
   }
 
   expect planner.counts() == Counts { warm: 969, loading: 30, cold: 1 }
 }
 
-// Waits until a time, makes a use of "a" that ends at once, and returns how that began.
-fn start_at(edit planner: Planner<Text>, time: Duration) -> Start {
-  _ = wait_until(edit planner, time)
-  (use, _) = planner.begin_use("a", 60, 20s, at(time))
-  _ = planner.end_use(use, at(time))
-  use.start
-}
-
 test "an hourly job stays warm although its finishing time varies" {
   var planner = Planner<Text>.new(100)
   for day in 0..90 {
     for hour in 7..=20 + day % 3 {
-      start = start_at(edit planner, 24h * day + 1h * hour)
+      start = wait_and_touch(edit planner, "a", 24h * day + 1h * hour).start
       if day >= 6 { expect start == :warm }
     }
   }
@@ -186,7 +146,10 @@ test "hourly bursts begin warm although every second one is late" {
   var planner = Planner<Text>.new(100)
   for burst in 0..200 {
     began_at = 1h * burst + 20s * (burst % 2)
-    starts = List.filled_by(use_count, count => start_at(edit planner, began_at + 30s * count))
+    starts = List.filled_by(
+      use_count,
+      count => wait_and_touch(edit planner, "a", began_at + 30s * count).start,
+    )
     if burst >= 100 { expect starts[0] == :warm }
   }
 }
@@ -195,14 +158,14 @@ test "hourly bursts begin warm although every second one is late" {
 // is from about 98.4s to 132.6s after that.
 fn train_frequent(edit planner: Planner<Text>) {
   for count in 0..=10 { _ = touch(edit planner, "a", 2m * count, 1, 5s) }
-  expect wait_until(edit planner, 21m) == [(20m + 10s, :unload("a"))]
+  expect wait_until(edit planner, 21m) == [(20m + 10s, "[unload a #0]")]
 }
 
 test "a learned plan keeps its pause, and lasts as long as the default one" {
   var planner = Planner<Text>.new(100)
   train_frequent(edit planner)
   expect planner.plan("a").expire_after == 10m
-  expect wait_until(edit planner, 1h) == [(20m + 98s, :preload("a")), (30m, :unload("a"))]
+  expect wait_until(edit planner, 1h) == [(20m + 98.4s, "[preload a #1]"), (30m, "[unload a #1]")]
 }
 
 test "a preload that finds no room in its window isn't tried after it" {
@@ -223,8 +186,7 @@ test "a late call doesn't preload between the window's end and the expiry" {
 }
 
 test "a preloaded resource is warm once its startup time has passed" {
-  var planner = Planner<Text>.new(100)
-  train_hourly(edit planner, "a")
+  var planner = hourly(size: 10, startup: 2s)
   _ = planner.advance(at(10h + 10s))
   _ = planner.advance(at(10h + 55m))
   (delay, start) = each((1s, Start.loading), (2s, Start.warm))
@@ -233,26 +195,23 @@ test "a preloaded resource is warm once its startup time has passed" {
 }
 
 test "a late call skips a pause or a preload that it has missed" {
-  var missed_pause = Planner<Text>.new(100), missed_preload = Planner<Text>.new(100)
-  train_hourly(edit missed_pause, "a")
+  var missed_pause = hourly(size: 10, startup: 2s)
   expect missed_pause.advance(at(10h + 55m)) == [] and missed_pause.is_loaded("a")
 
-  train_hourly(edit missed_preload, "a")
+  var missed_preload = hourly(size: 10, startup: 2s)
   _ = missed_preload.advance(at(10h + 10s))
   expect missed_preload.advance(at(12h)) == [] and not missed_preload.is_loaded("a")
 }
 
 test "a preload may fill the budget, but not exceed it" {
-  var planner = Planner<Text>.new(100)
-  train_hourly(edit planner, "a")
+  var planner = hourly(size: 10, startup: 2s)
   size = each(90, 91)
   _ = planner.begin_use("b", size, 2s, at(10h + 1m))
   expect moves(planner.advance(at(10h + 55m))) == if size == 90 { [:preload("a")] } else { [] }
 }
 
 test "a preload that finds no room is tried again" {
-  var planner = Planner<Text>.new(100)
-  train_hourly(edit planner, "a")
+  var planner = hourly(size: 10, startup: 2s)
   _ = planner.begin_use("b", 100, 2s, at(10h + 1m))
   expect planner.advance(at(10h + 54m)) == []
   _ = planner.begin_use("b", 50, 2s, at(10h + 55m))
@@ -265,7 +224,8 @@ test "a cold use unloads what saves the least, and no more than it needs" {
   _ = touch(edit planner, "slow", 0s, 40, 9s)
   _ = touch(edit planner, "quick", 1s, 30, 1s)
   _ = touch(edit planner, "middling", 2s, 30, 5s)
-  expect touch(edit planner, "new", 3s, 50) == [:unload("quick"), :unload("middling"), :load("new")]
+  expect touch(edit planner, "new", 3s, 50, 2s).moves
+    == [:unload("quick"), :unload("middling"), :load("new")]
 }
 
 test "a resource is spared if there's room for it once a larger one has gone" {
@@ -281,15 +241,15 @@ test "a resource is spared if there's room for it once a larger one has gone" {
 
 test "of two that save the same, the one used longer ago goes first" {
   var planner = Planner<Text>.new(20)
-  for key in ["a", "b", "a"] { _ = touch(edit planner, key, 0s) }
-  expect touch(edit planner, "c", 0s) == [:unload("b"), :load("c")]
+  for key in ["a", "b", "a"] { _ = touch(edit planner, key, 0s, 10, 2s) }
+  expect touch(edit planner, "c", 0s, 10, 2s).moves == [:unload("b"), :load("c")]
 }
 
 test "a resource that takes no space isn't unloaded to make room" {
   var planner = Planner<Text>.new(10)
   _ = touch(edit planner, "empty", 0s, 0, 0s)
-  _ = touch(edit planner, "a", 0s)
-  expect touch(edit planner, "b", 0s) == [:unload("a"), :load("b")]
+  _ = touch(edit planner, "a", 0s, 10, 2s)
+  expect touch(edit planner, "b", 0s, 10, 2s).moves == [:unload("a"), :load("b")]
 }
 
 test "uses may go over the budget, and the excess is unloaded when they end" {
@@ -303,10 +263,9 @@ test "uses may go over the budget, and the excess is unloaded when they end" {
 test "documents that are read just once don't push out a busy one" {
   var planner = Planner<Text>.new(100), cold_count = 0
   for count in 0..3600 {
-    _ = wait_until(edit planner, 10s * count)
-    if touch(edit planner, "a", 10s * count, 10, 1s).has(:load("a")) { cold_count += 1 }
-    _ = wait_until(edit planner, 10s * count + 5s)
-    _ = touch(edit planner, "new {count}", 10s * count + 5s, 10, 2s)
+    busy = wait_and_touch(edit planner, "a", 10s * count, 10, 1s)
+    if busy.moves.has(:load("a")) { cold_count += 1 }
+    _ = wait_and_touch(edit planner, "new {count}", 10s * count + 5s, 10, 2s)
   }
 
   expect cold_count == 1
@@ -319,7 +278,7 @@ test "a key with no gap saves a tenth of its startup time, rounded down, and one
   // At a tie, b goes, since it was used longer ago.
   (startup, lowest) = each((19s, "c"), (20s - 1us, "c"), (20s, "b"), (21s, "b"))
   _ = touch(edit planner, "c", 2m, 40, startup)
-  expect touch(edit planner, "d", 3m, 40, 1s) == [:unload(lowest), :load("d")]
+  expect touch(edit planner, "d", 3m, 40, 1s).moves == [:unload(lowest), :load("d")]
 }
 
 test "a key's rank falls as its use becomes less likely" {
@@ -331,33 +290,29 @@ test "a key's rank falls as its use becomes less likely" {
 
   // These are new, so they have one chance in ten, and save 3s each.
   _ = touch(edit planner, "a", time, 10, 30s)
-  expect touch(edit planner, "b", time + 9m, 10, 30s) == [:unload("a"), :load("b")]
-  expect touch(edit planner, "c", time + 17m, 10, 30s) == [:unload("irregular"), :load("c")]
+  expect touch(edit planner, "b", time + 9m, 10, 30s).moves == [:unload("a"), :load("b")]
+  expect touch(edit planner, "c", time + 17m, 10, 30s).moves == [:unload("irregular"), :load("c")]
 }
 
 test "a preload displaces others only if it saves more than all of them" {
-  var planner = Planner<Text>.new(10)
-  train_hourly(edit planner, "a")  // It saves ten elevenths of 2s.
-  startup = each(9s, 9.5s)         // Each of these saves a tenth.
+  var planner = hourly(budget: 10, size: 10, startup: 2s)  // It saves ten elevenths of 2s.
+  startup = each(9s, 9.5s)                                 // Each of these saves a tenth.
   for key in ["b", "c"] { _ = touch(edit planner, key, 10h + 50m, 5, startup) }
   expect moves(planner.advance(at(10h + 55m)))
     == if startup == 9s { [:unload("b"), :unload("c"), :preload("a")] } else { [] }
 }
 
 test "a preload doesn't have to beat what's spared" {
-  var planner = Planner<Text>.new(100)
-  train_hourly(edit planner, "a", 60, 20s)  // It saves 18.2s.
+  var planner = hourly()  // It saves 18.2s.
   _ = wait_until(edit planner, 10h + 50m)
   _ = touch(edit planner, "b", 10h + 50m, 10, 90s)   // This saves 9s.
   _ = touch(edit planner, "c", 10h + 50m, 90, 100s)  // This saves 10s.
-  due = 10h + 52m + 4s
-  expect wait_until(edit planner, 11h - 1s) == [(due, :unload("c")), (due, :preload("a"))]
+  expect wait_until(edit planner, 11h - 1s) == [(10h + 3124.7s, "[unload c #12, preload a #13]")]
   expect planner.begin_use("a", 60, 20s, at(11h)).0.start == :warm
 }
 
 test "a preload looks past small resources that together save more than it does" {
-  var planner = Planner<Text>.new(100)
-  train_hourly(edit planner, "a", 60, 20s)
+  var planner = hourly()
   for key in ["b", "c", "d"] { _ = touch(edit planner, key, 10h + 50m, 10, 90s) }
   _ = touch(edit planner, "large", 10h + 50m, 70, 100s)
   expect moves(planner.advance(at(10h + 55m))) == [:unload("large"), :preload("a")]
@@ -387,12 +342,11 @@ test "a load that won't be ready in time ranks by the part that will be done" {
   _ = touch(edit planner, "other", 102m, 10, 15m)  // This saves 90s.
   (preloaded_at, lowest) = each((106m, "other"), (109m + 30s, "model"))
   expect moves(planner.advance(at(preloaded_at))) == [:preload("model")]
-  expect touch(edit planner, "new", 109m + 40s) == [:unload(lowest), :load("new")]
+  expect touch(edit planner, "new", 109m + 40s, 10, 2s).moves == [:unload(lowest), :load("new")]
 }
 
 test "nothing is unloaded for a preload that still wouldn't fit" {
-  var planner = Planner<Text>.new(10)
-  train_hourly(edit planner, "a")
+  var planner = hourly(budget: 10, size: 10, startup: 2s)
   _ = planner.begin_use("busy", 1, 0s, at(10h + 50m))
   _ = touch(edit planner, "b", 10h + 50m, 5, 0s)
   expect planner.advance(at(10h + 55m)) == []
@@ -413,7 +367,7 @@ test "of two preloads that save the same, the one used more recently gets the ro
   var planner = Planner<Text>.new(20)
   for hour in 0..=10 {
     (first, _) = planner.begin_use("first", 10, 2s, at(1h * hour))
-    _ = touch(edit planner, "second", 1h * hour)
+    _ = touch(edit planner, "second", 1h * hour, 10, 2s)
     _ = planner.end_use(first, at(1h * hour))
   }
 
@@ -421,9 +375,8 @@ test "of two preloads that save the same, the one used more recently gets the ro
   expect moves(planner.advance(at(10h + 55m))) == [:preload("second")]
 }
 
-// Trains "a" with a size of 60, and returns its preload, at about 10:52:05.
-fn preload_hourly(edit planner: Planner<Text>) -> Load<Text> {
-  train_hourly(edit planner, "a", 60, 20s)
+// Waits for an hourly planner's preload, at about 10:52:05, and returns it.
+fn wait_for_preload(edit planner: Planner<Text>) -> Load<Text> {
   _ = wait_until(edit planner, 10h + 50m)
   actions = planner.advance(planner.next_wake() else panic("nothing is planned"))
   [:preload(load)] = actions else panic("no preload")
@@ -431,32 +384,33 @@ fn preload_hourly(edit planner: Planner<Text>) -> Load<Text> {
 }
 
 test "a preload that's unloaded to make room is tried again one interval later" {
-  var planner = Planner<Text>.new(100)
-  first = preload_hourly(edit planner)
+  var planner = hourly()
+  first = wait_for_preload(edit planner)
   (brief, actions) = planner.begin_use("b", 60, 1s, at(10h + 53m))
   expect actions == [:unload(first), :load(brief.load)]
   expect planner.end_use(brief, at(10h + 53m + 10s)) == []
 
   // A report of a load that has already been unloaded makes no difference.
   if each(false, true) { planner.report_lost(first) }
-  due = 10h + 54m + 53s
-  expect wait_until(edit planner, 11h) == [(due, :unload("b")), (due, :preload("a"))]
+  expect wait_until(edit planner, 11h) == [(10h + 54m + 53.9s, "[unload b #12, preload a #13]")]
   (use, _) = planner.begin_use("a", 60, 20s, at(11h))
   expect use.start == :warm and use.load.id != first.id
 }
 
 test "a displaced preload isn't loaded again if there's no room until its window has ended" {
-  var planner = Planner<Text>.new(100, Settings { default_keep_alive: each(10m, 2h) })
-  _ = preload_hourly(edit planner)
+  // With the longer keep-alive, the first load lasts through all of the hourly uses.
+  (default_keep_alive, unload) = each((10m, "[unload b #12]"), (2h, "[unload b #2]"))
+  var planner = hourly(settings: Settings { default_keep_alive })
+  _ = wait_for_preload(edit planner)
   (long, _) = planner.begin_use("b", 60, 1s, at(10h + 53m))
   expect wait_until(edit planner, 11h + 13m) == []
   expect planner.end_use(long, at(11h + 13m)) == []
-  expect wait_until(edit planner, 100h).map(done => done.1) == [:unload("b")]
+  expect wait_until(edit planner, 100h).map(done => done.1) == [unload]
 }
 
 test "a preload that's always displaced is made eight times in all" {
-  var planner = Planner<Text>.new(100, Settings { default_keep_alive: each(10m, 2h) })
-  train_hourly(edit planner, "a")
+  var planner =
+    hourly(settings: Settings { default_keep_alive: each(10m, 2h) }, size: 10, startup: 2s)
   var count = 0
   while planner.next_wake() is some(wake) and wake < at(20h) {
     if moves(planner.advance(wake)).has(:preload("a")) {
@@ -472,15 +426,14 @@ test "a preload that's always displaced is made eight times in all" {
 }
 
 test "a resource that missed its pause is also tried again if it's displaced in its window" {
-  var planner = Planner<Text>.new(10)
-  train_hourly(edit planner, "a")
-  expect touch(edit planner, "b", 10h + 56m, 10, 0s) == [:unload("a"), :load("b")]
-  expect wait_until(edit planner, 11h).map(done => done.1) == [:unload("b"), :preload("a")]
+  var planner = hourly(budget: 10, size: 10, startup: 2s)
+  expect touch(edit planner, "b", 10h + 56m, 10, 0s).moves == [:unload("a"), :load("b")]
+  expect wait_until(edit planner, 11h).map(done => done.1) == ["[unload b #11, preload a #12]"]
 }
 
 test "a preload that's reported lost isn't made again" {
-  var planner = Planner<Text>.new(100)
-  load = preload_hourly(edit planner)
+  var planner = hourly()
+  load = wait_for_preload(edit planner)
   expect planner.advance(at(10h + 53m)) == []
   planner.report_lost(load)
   expect wait_until(edit planner, 11h) == []
@@ -492,7 +445,7 @@ test "after a failed load, the next use is cold and loads again" {
   (failed, _) = planner.begin_use("a", 10, 2s, at(0s))
   planner.report_lost(failed.load)
   expect planner.space_used() == 0
-  expect touch(edit planner, "a", 1s) == [:load("a")]
+  expect touch(edit planner, "a", 1s, 10, 2s).moves == [:load("a")]
   expect planner.end_use(failed, at(2s)) == []
   expect planner.counts() == Counts { cold: 2 }
 }
@@ -540,7 +493,7 @@ test "another planner's load is ignored, even if its key and number match" {
 test "losing one resource leaves the others as they were" {
   var planner = Planner<Text>.new(100)
   _ = planner.begin_use("busy", 1, 2s, at(0s))
-  _ = touch(edit planner, "idle", 0s, 20)
+  _ = touch(edit planner, "idle", 0s, 20, 2s)
   (use, _) = planner.begin_use("lost", 40, 2s, at(0s))
   _ = planner.end_use(use, at(0s))
   for key in ["idle", "lost", "lost", "unknown"] {
@@ -548,12 +501,11 @@ test "losing one resource leaves the others as they were" {
   }
 
   expect planner.space_used() == 21 and planner.is_loaded("busy")
-  expect touch(edit planner, "new", 1s, 80) == [:unload("idle"), :load("new")]
+  expect touch(edit planner, "new", 1s, 80, 2s).moves == [:unload("idle"), :load("new")]
 }
 
 test "a lost resource isn't unloaded, but is still preloaded for its next use" {
-  var planner = Planner<Text>.new(100)
-  train_hourly(edit planner, "a")
+  var planner = hourly(size: 10, startup: 2s)
   (use, _) = planner.begin_use("a", 10, 2s, at(11h))
   _ = planner.end_use(use, at(11h))
   planner.report_lost(use.load)
@@ -562,8 +514,7 @@ test "a lost resource isn't unloaded, but is still preloaded for its next use" {
 }
 
 test "a forgotten key is unloaded, and starts again from the default policy" {
-  var planner = Planner<Text>.new(100)
-  train_hourly(edit planner, "a")
+  var planner = hourly(size: 10, startup: 2s)
   expect moves(planner.forget("a")) == [:unload("a")]
   expect planner.forget("a") == [] and planner.next_wake() is none
   expect planner.gap_count("a") == 0 and planner.plan("a").policy == :default
@@ -577,8 +528,7 @@ test "a key can't be forgotten while it's in use" {
 }
 
 test "a key that stays idle is forgotten, and leaves nothing behind" {
-  var planner = Planner<Text>.new(100)
-  train_hourly(edit planner, "a")
+  var planner = hourly(size: 10, startup: 2s)
   _ = planner.advance(at(20h))
   expect planner.next_wake() == at(10h + 24h * 35) and planner.gap_count("a") == 10
   expect planner.advance(at(10h + 24h * 35)) == []
@@ -592,9 +542,9 @@ fn saved_at(planner: Planner<Text>, time: Duration) -> Map<Text, SavedKey> {
 
 test "a save has each key's gaps, latest report and idle time, in the order of latest uses" {
   var planner = Planner<Text>.new(100)
-  _ = touch(edit planner, "a", 0s)
-  _ = touch(edit planner, "b", 1m)
-  _ = touch(edit planner, "a", 1h)
+  _ = touch(edit planner, "a", 0s, 10, 2s)
+  _ = touch(edit planner, "b", 1m, 10, 2s)
+  _ = touch(edit planner, "a", 1h, 10, 2s)
   _ = touch(edit planner, "a", 1h + 1ms, 7, 9s)
   expect saved_at(planner, 2h).map((key, saved) => (key, saved)) == [
     ("b", SavedKey { gaps: [], size: 10, startup: 2s, idle: 119m }),
@@ -604,9 +554,9 @@ test "a save has each key's gaps, latest report and idle time, in the order of l
 
 test "a key in use is saved as if its uses had just ended" {
   var planner = Planner<Text>.new(100)
-  _ = touch(edit planner, "a", 0s)
+  _ = touch(edit planner, "a", 0s, 10, 2s)
   (use, _) = planner.begin_use("a", 10, 2s, at(1m))
-  _ = touch(edit planner, "b", 2m)
+  _ = touch(edit planner, "b", 2m, 10, 2s)
   during = planner.save(at(5m))
   _ = planner.end_use(use, at(5m))
   expect during == planner.save(at(5m))
@@ -614,7 +564,7 @@ test "a key in use is saved as if its uses had just ended" {
 
 test "saving doesn't move the latest time, and an earlier time counts as that one" {
   var planner = Planner<Text>.new(100)
-  _ = touch(edit planner, "a", 1m)
+  _ = touch(edit planner, "a", 1m, 10, 2s)
   _ = planner.advance(at(3m))
   expect saved_at(planner, 1h)["a"].idle == 59m
   expect saved_at(planner, 0s)["a"].idle == 2m
@@ -622,8 +572,11 @@ test "saving doesn't move the latest time, and an earlier time counts as that on
 
 test "a save doesn't depend on settings, budget, counts, loads or tokens" {
   var roomy = Planner<Text>.new(100), tight = Planner<Text>.new(0, Settings { min_gaps: 4 })
-  train_hourly(edit roomy, "a")
-  train_hourly(edit tight, "a")
+  for hour in 0..=10 {
+    _ = touch(edit roomy, "a", 1h * hour, 10, 2s)
+    _ = touch(edit tight, "a", 1h * hour, 10, 2s)
+  }
+
   expect roomy.counts() != tight.counts()
   expect roomy.save(at(11h)) == tight.save(at(11h))
 }
