@@ -83,3 +83,11 @@ pub fn hourly(
 
   planner
 }
+
+// Waits for an hourly planner's preload, at about 10:52:05, and returns it.
+pub fn wait_for_preload(edit planner: Planner<Text>) -> Load<Text> {
+  _ = wait_until(edit planner, 10h + 50m)
+  actions = planner.advance(planner.next_wake() else panic("nothing is planned"))
+  [:preload(load)] = actions else panic("no preload")
+  load
+}
