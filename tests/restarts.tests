@@ -3,7 +3,53 @@
 
 import codec
 import warmup { Counts, Load, Plan, Planner, Settings, Start }
+import ../src/save_format { SavedKey }
 import ./helpers { at, hourly, moves, times_of, touch, wait_and_touch, wait_until }
+
+fn saved_at(planner: Planner<Text>, time: Duration) -> Map<Text, SavedKey> {
+  save_format.decode<Text>(planner.save(at(time)))
+}
+
+test "a save has each key's gaps, latest report and idle time, in the order of latest uses" {
+  var planner = Planner<Text>.new(100)
+  _ = touch(edit planner, "a", 0s, 10, 2s)
+  _ = touch(edit planner, "b", 1m, 10, 2s)
+  _ = touch(edit planner, "a", 1h, 10, 2s)
+  _ = touch(edit planner, "a", 1h + 1ms, 7, 9s)
+  expect saved_at(planner, 2h).map((key, saved) => (key, saved)) == [
+    ("b", SavedKey { gaps: [], size: 10, startup: 2s, idle: 119m }),
+    ("a", SavedKey { gaps: [310, 1], size: 7, startup: 9s, idle: 1h - 1ms }),
+  ]
+}
+
+test "a key in use is saved as if its uses had just ended" {
+  var planner = Planner<Text>.new(100)
+  _ = touch(edit planner, "a", 0s, 10, 2s)
+  (use, _) = planner.begin_use("a", 10, 2s, at(1m))
+  _ = touch(edit planner, "b", 2m, 10, 2s)
+  during = planner.save(at(5m))
+  _ = planner.end_use(use, at(5m))
+  expect during == planner.save(at(5m))
+}
+
+test "saving doesn't move the latest time, and an earlier time counts as that one" {
+  var planner = Planner<Text>.new(100)
+  _ = touch(edit planner, "a", 1m, 10, 2s)
+  _ = planner.advance(at(3m))
+  expect saved_at(planner, 1h)["a"].idle == 59m
+  expect saved_at(planner, 0s)["a"].idle == 2m
+}
+
+test "a save doesn't depend on settings, budget, counts, loads or tokens" {
+  var roomy = Planner<Text>.new(100), tight = Planner<Text>.new(0, Settings { min_gaps: 4 })
+  for hour in 0..=10 {
+    _ = touch(edit roomy, "a", 1h * hour, 10, 2s)
+    _ = touch(edit tight, "a", 1h * hour, 10, 2s)
+  }
+
+  expect roomy.counts() != tight.counts()
+  expect roomy.save(at(11h)) == tight.save(at(11h))
+}
 
 fn hourly_save() -> List<u8> { hourly().save(at(10h + 20m)) }
 
