@@ -1,6 +1,8 @@
 import sim
 import tasks
-import ./tests/helpers { at, hourly, moves, touch, wait_and_touch, wait_for_preload, wait_until }
+import ./tests/helpers {
+  Move, at, count_preloads, hourly, moves, touch, wait_and_touch, wait_for_preload, wait_until,
+}
 
 test "the default settings are those in README.md" {
   expect Settings {} == Settings {
@@ -54,6 +56,19 @@ test "uses are counted as cold, still loading and warm" {
   expect planner.counts() == Counts { warm: 2, loading: 1, cold: 1 }
 }
 
+test "a load keeps the ready time that it began with, but takes the latest size" {
+  var planner = Planner<Text>.new(100)
+  for (time, size, startup, start) in [
+    (0s, 60, 20s, Start.cold),
+    (5s, 30, 1s, Start.loading),
+    (20s - 1us, 30, 1s, Start.loading),
+    (20s, 30, 5m, Start.warm),
+  ] {
+    use = wait_and_touch(edit planner, "a", time, size, startup)
+    expect use.start == start and use.load.id.number == 0 and planner.space_used() == size
+  }
+}
+
 test "a resource stays loaded for as long as any of its uses lasts" {
   var planner = Planner<Text>.new(100)
   _ = touch(edit planner, "a", 0s, 10, 2s)
@@ -95,6 +110,18 @@ test "none of many planners accepts another's use" {
   }
 }
 
+test "a copy accepts the uses that were open when it was made, and no later ones" {
+  var original = Planner<Text>.new(100)
+  (first, _) = original.begin_use("a", 60, 20s, at(0s))
+  var copied = copy original
+  (second, _) = original.begin_use("a", 60, 20s, at(1m))
+  expect copied.end_use(second, at(2m)) fails AlreadyEnded {}
+  expect copied.end_use(first, at(2m)) == []
+  expect not copied.is_in_use("a") and copied.next_wake() == at(12m)
+  expect original.is_in_use("a")
+  expect original.end_use(first, at(2m)) == [] and original.end_use(second, at(2m)) == []
+}
+
 test "a use is warm if its unload was overdue, since nobody has unloaded it" {
   var planner = Planner<Text>.new(100)
   _ = touch(edit planner, "a", 0s, 10, 2s)
@@ -127,6 +154,19 @@ test "a busy key stays loaded through its short lulls" {
   }
 
   expect planner.counts() == Counts { warm: 969, loading: 30, cold: 1 }
+}
+
+test "a frequent key is preloaded for almost every use, unless the margin leaves it no pause" {
+  (min_margin, expected_preloads) = each((10s, 2869), (30s, 0))
+  var planner = Planner<Text>.new(100, Settings { min_margin })
+  var preload_count = 0, done_by_uses = List<Move<Text>>()
+  for count in 0..2880 {
+    preload_count += count_preloads(wait_until(edit planner, 30s * count))
+    done_by_uses += touch(edit planner, "a", 30s * count, startup: 1s).moves
+  }
+
+  expect done_by_uses == [:load("a")] and preload_count == expected_preloads
+  expect planner.counts() == Counts { warm: 2879, cold: 1 }
 }
 
 test "an hourly job stays warm although its finishing time varies" {

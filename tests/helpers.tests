@@ -42,6 +42,11 @@ pub fn wait_until<K: Key + Copy + Owned + Shown>(
   done
 }
 
+// How many preloads there are in what wait_until returned.
+pub fn count_preloads(done: [(Duration, Text)]) -> Int {
+  done.sum(((_, actions)) => actions.count("preload"))
+}
+
 // How a use began, the load that it named, and what was done as it began and ended.
 pub data Touch<K: Key + Copy + Owned> { start: Start, load: Load<K>, moves: List<Move<K>> }
 

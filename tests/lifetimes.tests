@@ -3,7 +3,7 @@
 import sim
 import tasks
 import warmup { Counts, Lifetime, Load, Planner, Settings, Use }
-import ./helpers { at, hourly, times_of, wait_and_touch, wait_until }
+import ./helpers { at, count_preloads, hourly, times_of, wait_and_touch, wait_until }
 
 fn with_lifetime(lifetime: Duration) -> Planner<Text> {
   Planner<Text>.new(100, Settings { lifetime })
@@ -166,6 +166,13 @@ test "a preload whose lifetime is over in its window is replaced in the same cal
   ]
   use = wait_and_touch(edit planner, "a", 11h)
   expect use.start == :warm and use.load.id.number == 12
+}
+
+test "a short lifetime reloads a key all through its preload window" {
+  var planner = with_lifetime(5m)
+  for day in 0..=10 { _ = wait_and_touch(edit planner, "a", 24h * day) }
+  expect count_preloads(wait_until(edit planner, 24h * 12)) == 71
+  expect planner.space_used() == 0
 }
 
 test "a key whose startup time is at least the lifetime isn't preloaded" {

@@ -1,6 +1,7 @@
 // Saving and restoring, as a program that imports the package sees them. Each new clock has only
 // just started, so a restored key's last use is earlier than any time that it can show.
 
+import bytes { Bytes }
 import codec
 import warmup { Counts, Load, Plan, Planner, Settings, Start }
 import ../src/save_format { SavedKey }
@@ -108,6 +109,28 @@ test "the new settings decide what's forgotten, and a key has to have expired to
   expect restore(hourly_save(), 48m, settings: settings).gap_count("a") == 0
 }
 
+test "a key that's overdue to be forgotten is saved, and the new settings may keep it" {
+  save = hourly().save(at(10h + 24h * 40))
+  patient = restore(save, 0s, settings: Settings { forget_after: 24h * 60 })
+  expect patient.gap_count("a") == 10 and patient.plan("a").policy == :learned
+  expect patient.next_wake() == at(24h * 20)
+
+  usual = restore(save, 0s)
+  expect usual.gap_count("a") == 0 and usual.next_wake() is none
+}
+
+test "a restored key whose plan has no pause isn't loaded until it's used" {
+  var earlier = Planner<Text>.new(100)
+  for count in 0..=10 {
+    _ = wait_and_touch(edit earlier, "a", 2m * count, startup: 50s)
+  }
+
+  var planner = restore(earlier.save(at(20m)), 0s)
+  expect planner.plan("a") == Plan { policy: :learned, pause: none, expire_after: 10m }
+  expect planner.next_wake() == at(10m)
+  expect wait_and_touch(edit planner, "a", 2m, startup: 50s).start == :cold
+}
+
 test "restored preloads compete by rank, and then by the order of their latest uses" {
   (budget, startup, preloads) = each(
     (100, 10s, "[preload a #0]"),
@@ -209,6 +232,28 @@ test "keys with odd characters come back, and nothing but the whole save is acce
 
   expect restore(save + [0], 0s) fails :damaged
   expect Planner<Int>.restore(save, 0s, at(0s), 100) fails :bad_contents
+}
+
+type Job = report | sync | search
+type FewerJobs = report | search
+type MoreJobs = search | mail | sync | report
+
+Job is Bytes
+FewerJobs is Bytes
+MoreJobs is Bytes
+
+test "a variant's cases may be added or reordered, but a save with a dropped one is refused whole" {
+  var earlier = Planner<Job>.new(100)
+  for hour in 0..=2 {
+    for job in Job.all { _ = wait_and_touch(edit earlier, job, 1h * hour) }
+  }
+
+  // The longer age would leave every key out.
+  save = earlier.save(at(2h))
+  expect Planner<FewerJobs>.restore(save, each(0s, 24h * 100), at(0s), 100) fails :bad_contents
+
+  planner = Planner<MoreJobs>.restore(save, 0s, at(0s), 100)
+  expect MoreJobs.all.map(job => planner.gap_count(job)) == [2, 0, 2, 2]
 }
 
 test "a planner with no keys is restored as one" {

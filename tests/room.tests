@@ -39,6 +39,18 @@ test "a resource is spared if there's room for it once a larger one has gone" {
   expect planner.space_used() == space
 }
 
+test "one large resource outranks small ones that together save more" {
+  var planner = Planner<Text>.new(100)
+  for minutes in 0..4 {
+    _ = wait_and_touch(edit planner, "{minutes}", 1m * minutes, 10)
+  }
+
+  _ = wait_and_touch(edit planner, "large", 4m, 60, 30s)  // This saves 3s, and they save 2s each.
+  expect wait_and_touch(edit planner, "new", 5m, 40).moves
+    == [:unload("0"), :unload("1"), :unload("2"), :unload("3"), :load("new")]
+  expect planner.is_loaded("large") and planner.space_used() == 100
+}
+
 test "of two that save the same, the one used longer ago goes first" {
   var planner = Planner<Text>.new(20)
   for key in ["a", "b", "a"] { _ = touch(edit planner, key, 0s, 10, 2s) }
