@@ -14,24 +14,27 @@ data Item {
   size: Int = 0,
   startup: Duration = 0s,
   latest_use: Int = 0,
-  open_uses: Int = 0,
-  // The numbers of the open uses that name its latest load.
-  holders: List<Int> = [],
   idle_since: MonotonicTime,
   is_loaded: Bool = false,
+  // These three are of its latest load.
+  load_number: Int = 0,
   began_at: MonotonicTime,
   ready_at: MonotonicTime,
   // The idle time from which a preload may be tried, or none once there's no call for one.
   next_try: Duration? = none,
 }
 
+// The load that it names may since have been lost.
+data OpenUse { key: Name, load_number: Int }
+
 data Model {
   budget: Int,
   settings: Settings,
   items: Map<Name, Item> = Map(),
   use_count: Int = 0,
-  // The key and number of each open use, in the same order as the host's.
-  uses: List<(Name, Int)> = [],
+  load_count: Int = 0,
+  // These are in the same order as the host's.
+  uses: List<OpenUse> = [],
   displaced_count: Int = 0,
   // How many lifetimes have ended inside a preload window.
   renewal_count: Int = 0,
@@ -64,10 +67,6 @@ fn Item.is_unwanted(self, now: MonotonicTime) -> Bool {
     or (@plan.pause is some(pause) and pause.unload_after <= idle < pause.preload_after)
 }
 
-fn Item.lifetime_end(self, settings: Settings) -> MonotonicTime? {
-  if @is_loaded and @holders.is_empty() { @began_at + (try settings.lifetime) } else { none }
-}
-
 // Counts a try that found no room, unless the pause isn't over yet.
 fn Item.miss_try(edit self, now: MonotonicTime) {
   idle = now - @idle_since
@@ -84,12 +83,20 @@ fn Item.wakes(self, forget_after: Duration) -> List<MonotonicTime> {
   times.map(time => @idle_since + time)
 }
 
+fn Model.is_idle(self, key: Name) -> Bool { @uses.all(use => use.key != key) }
+
+fn Model.lifetime_end(self, key: Name) -> MonotonicTime? {
+  item = @items[key]
+  if not item.is_loaded or @uses.any(use => use.load_number == item.load_number) { return none }
+  item.began_at + (try @settings.lifetime)
+}
+
 // This is only right just after a call at this time.
 fn Model.next_wake(self, now: MonotonicTime) -> MonotonicTime? {
   if not @due(now).is_empty() { return now }
-  idle = @items.values().filter(item => item.open_uses == 0)
-  wakes = idle.flat_map(item => item.wakes(@settings.forget_after))
-    + @items.values().filter_map(item => item.lifetime_end(@settings))
+  idle = @items.keys().filter(key => @is_idle(key))
+  wakes = idle.flat_map(key => @items[key].wakes(@settings.forget_after))
+    + @items.keys().filter_map(key => @lifetime_end(key))
   wakes.filter(time => time > now).min()
 }
 
@@ -99,7 +106,7 @@ fn Model.space(self) -> Int {
 
 // The idle keys that pass a test, with the lowest-ranked first.
 fn Model.ranked(self, now: MonotonicTime, passes: fn(Item) -> Bool) -> List<Name> {
-  keys = @items.keys().filter(key => @items[key].open_uses == 0 and passes(@items[key]))
+  keys = @items.keys().filter(key => @is_idle(key) and passes(@items[key]))
   keys.sorted_by(key => (@items[key].saving(now), @items[key].latest_use))
 }
 
@@ -119,6 +126,15 @@ fn Model.fits_without(self, keys: [Name], size: Int) -> Bool {
   @space() - keys.sum(key => @items[key].size) + size <= @budget
 }
 
+fn Model.load(edit self, key: Name, now: MonotonicTime) {
+  edit item = @items[key]
+  item.is_loaded = true
+  item.load_number = @load_count
+  item.began_at = now
+  item.ready_at = now + item.startup
+  @load_count += 1
+}
+
 fn Model.unload(edit self, keys: [Name]) -> List<Move<Name>> {
   for key in keys { @items[key].is_loaded = false }
   keys.map(key => Move<Name>.unload(key))
@@ -130,15 +146,14 @@ fn Model.displace(edit self, keys: [Name], now: MonotonicTime) -> List<Move<Name
 }
 
 fn Model.end_lifetimes(edit self, now: MonotonicTime) -> List<Move<Name>> {
-  keys =
-    @items.keys().filter(key => @items[key].lifetime_end(@settings) is some(end) and end <= now)
+  keys = @items.keys().filter(key => @lifetime_end(key) is some(end) and end <= now)
   for key in keys {
-    edit item = @items[key]
+    item = @items[key]
     idle = now - item.idle_since
-    if item.open_uses > 0 {
+    if not @is_idle(key) {
       @replacement_count += 1
     } else if item.plan.pause is some(pause) and pause.preload_after <= idle < item.window_end {
-      item.next_try = idle
+      @items[key].next_try = idle
       @renewal_count += 1
     }
   }
@@ -154,7 +169,7 @@ fn Model.begin(
   now: MonotonicTime,
 ) -> List<Move<Name>> {
   unloads = @end_lifetimes(now)
-  if edit @items.get(key) is some(known) and known.open_uses == 0 {
+  if @is_idle(key) and edit @items.get(key) is some(known) {
     known.gaps.push(bin_around(now - known.idle_since))
     if known.gaps.size > @settings.max_gaps { _ = known.gaps.remove(0) }
   }
@@ -163,7 +178,6 @@ fn Model.begin(
   item = @items.get(key) else Item { plan, idle_since: now, began_at: now, ready_at: now }
   load: List<Move<Name>> = if item.is_loaded { [] } else { [:load(key)] }
   @use_count += 1
-  @uses.push((key, @use_count))
   @items[key] = Item {
     ..item,
     plan,
@@ -171,28 +185,27 @@ fn Model.begin(
     size,
     startup,
     latest_use: @use_count,
-    open_uses: item.open_uses + 1,
-    holders: if item.is_loaded { item.holders + [@use_count] } else { [@use_count] },
-    is_loaded: true,
-    began_at: if item.is_loaded { item.began_at } else { now },
-    ready_at: if item.is_loaded { item.ready_at } else { now + startup },
   }
 
+  if not @items[key].is_loaded { @load(key, now) }
+  @uses.push(OpenUse { key, load_number: @items[key].load_number })
   unloads + load + @advance(now)
 }
 
 fn Model.end(edit self, position: Int, now: MonotonicTime) -> List<Move<Name>> {
-  (key, number) = @uses.remove(position)
+  key = @uses.remove(position).key
   edit item = @items[key]
-  item.open_uses -= 1
-  item.holders.retain(holder => holder != number)
   item.idle_since = now
   item.next_try = item.plan.pause?.preload_after
   @advance(now)
 }
 
+fn Model.lose(edit self, key: Name, load_number: Int) {
+  if @items.get(key)?.load_number == load_number { @items[key].is_loaded = false }
+}
+
 fn Model.forget(edit self, key: Name) -> List<Move<Name>> {
-  if @items.get(key)?.open_uses != 0 { return [] }
+  if not @is_idle(key) { return [] }
   if @items.swap_remove(key)?.is_loaded == true { [:unload(key)] } else { [] }
 }
 
@@ -207,25 +220,24 @@ fn Model.restart(
 ) {
   @budget = budget
   @settings = settings
-  @uses = []
   for key in @items.keys() {
     item = @items[key]
     gaps = item.gaps.last_items(settings.max_gaps)
     plan = plain_plan(gaps, item.startup, settings)
-    idle = if item.open_uses > 0 { 0s } else { saved_at - item.idle_since }
+    idle = if @is_idle(key) { saved_at - item.idle_since } else { 0s }
     @items[key] = Item {
       ..item,
       gaps,
       plan,
       window_end: plain_window_end(gaps, settings),
-      open_uses: 0,
-      holders: [],
       idle_since: now - idle - (if age < 0s { 0s } else { age }),
       is_loaded: false,
       next_try: plan.pause?.preload_after,
     }
   }
 
+  @uses = []
+  @load_count = 0
   @drop_forgotten(now)
 }
 
@@ -265,9 +277,7 @@ fn Model.try_preload(edit self, key: Name, now: MonotonicTime) -> List<Move<Name
   if @fits_without(victims, item.size)
       and (victims.is_empty() or lost < item.saving(now).micros()) {
     @displaced_count += victims.size
-    @items[key].is_loaded = true
-    @items[key].began_at = now
-    @items[key].ready_at = now + item.startup
+    @load(key, now)
     return @displace(victims, now) + [:preload(key)]
   }
 
@@ -383,11 +393,8 @@ fn compare(
     if rng.below(25) == 0 and not host.loads.is_empty() {
       var position = host.loads.size - 1 - rng.below(min(host.loads.size, 8))
       if rng.below(2) == 0 and host.uses.last() is some(use) { position = use.load.id.number }
-      key = host.loads[position].key
       host.lose(position)
-      if edit model.items.get(key) is some(item) and not host.held.has(key) {
-        item.is_loaded = false
-      }
+      model.lose(host.loads[position].key, position)
     }
 
     if rng.below(500) == 0 {
