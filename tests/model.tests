@@ -1,13 +1,12 @@
-// Compares the planner with a plain version that keeps every gap, has no queues, and looks at every
-// key on every call. Its plans come from the plain version of planning.
+// A plain version of the planner, which keeps every gap, has no queues, and looks at every key on
+// every call. Its plans come from the plain version of planning. traffic.tests runs it.
 
-import random
-import warmup { Action, Capacity, Lifetime, Percent, Plan, Settings, Span }
-import ./helpers { Move, moves }
-import ./host { Host, Name }
+import warmup { Plan, Settings }
+import ./helpers { Move }
+import ./host { Name }
 import ./plans { Stretch, bin_around, plain_plan, plain_window_end }
 
-data Item {
+pub data Item {
   gaps: List<Stretch> = [],
   plan: Plan,
   window_end: Duration = 0s,
@@ -25,9 +24,9 @@ data Item {
 }
 
 // The load that it names may since have been lost.
-data OpenUse { key: Name, load_number: Int }
+pub data OpenUse { key: Name, load_number: Int }
 
-data Model {
+pub data Model {
   budget: Int,
   settings: Settings,
   items: Map<Name, Item> = Map(),
@@ -92,13 +91,19 @@ fn Model.lifetime_end(self, key: Name) -> MonotonicTime? {
 }
 
 // This is only right just after a call at this time.
-fn Model.next_wake(self, now: MonotonicTime) -> MonotonicTime? {
+pub fn Model.next_wake(self, now: MonotonicTime) -> MonotonicTime? {
   if not @due(now).is_empty() { return now }
   idle = @items.keys().filter(key => @is_idle(key))
   wakes = idle.flat_map(key => @items[key].wakes(@settings.forget_after))
     + @items.keys().filter_map(key => @lifetime_end(key))
   wakes.filter(time => time > now).min()
 }
+
+pub fn Model.plan(self, key: Name) -> Plan {
+  @items.get(key)?.plan else plain_plan([], 0s, @settings)
+}
+
+pub fn Model.gap_count(self, key: Name) -> Int { @items.get(key)?.gaps.size else 0 }
 
 fn Model.space(self) -> Int {
   @items.values().sum(item => if item.is_loaded { item.size } else { 0 })
@@ -161,7 +166,7 @@ fn Model.end_lifetimes(edit self, now: MonotonicTime) -> List<Move<Name>> {
   @unload(keys)
 }
 
-fn Model.begin(
+pub fn Model.begin(
   edit self,
   key: Name,
   size: Int,
@@ -192,7 +197,7 @@ fn Model.begin(
   unloads + load + @advance(now)
 }
 
-fn Model.end(edit self, position: Int, now: MonotonicTime) -> List<Move<Name>> {
+pub fn Model.end(edit self, position: Int, now: MonotonicTime) -> List<Move<Name>> {
   key = @uses.remove(position).key
   edit item = @items[key]
   item.idle_since = now
@@ -200,17 +205,17 @@ fn Model.end(edit self, position: Int, now: MonotonicTime) -> List<Move<Name>> {
   @advance(now)
 }
 
-fn Model.lose(edit self, key: Name, load_number: Int) {
+pub fn Model.lose(edit self, key: Name, load_number: Int) {
   if @items.get(key)?.load_number == load_number { @items[key].is_loaded = false }
 }
 
-fn Model.forget(edit self, key: Name) -> List<Move<Name>> {
+pub fn Model.forget(edit self, key: Name) -> List<Move<Name>> {
   if not @is_idle(key) { return [] }
   if @items.swap_remove(key)?.is_loaded == true { [:unload(key)] } else { [] }
 }
 
 // What's left after a save at one time is restored at another, on a different clock.
-fn Model.restart(
+pub fn Model.restart(
   edit self,
   saved_at: MonotonicTime,
   age: Duration,
@@ -257,7 +262,7 @@ fn Model.due(self, now: MonotonicTime) -> List<Name> {
   ).filter(key => @settings.lifetime is not some(lifetime) or @items[key].startup < lifetime)
 }
 
-fn Model.advance(edit self, now: MonotonicTime) -> List<Move<Name>> {
+pub fn Model.advance(edit self, now: MonotonicTime) -> List<Move<Name>> {
   var actions = @end_lifetimes(now)
   actions += @unload(@ranked(now, item => item.is_loaded and item.is_unwanted(now)))
   @drop_forgotten(now)
@@ -283,165 +288,4 @@ fn Model.try_preload(edit self, key: Name, now: MonotonicTime) -> List<Move<Name
 
   @items[key].miss_try(now)
   []
-}
-
-// The host checks the order of the actions.
-fn expect_same(actual: [Action<Name>], expected: [Move<Name>]) {
-  expect moves(actual).map(move => "{move}").sorted() == expected.map(move => "{move}").sorted()
-}
-
-// One key is periodic, one skips some of its runs, one comes in bursts and one comes at random.
-fn next_gap(key: Name, edit rng: random.Rng) -> Duration {
-  match key {
-    :ann => 5m + 1s * rng.below(20)
-    :bob => if rng.below(10) == 0 { 8m } else { 4m }
-    :cat => if rng.below(3) == 0 { 6m } else { 1s * rng.below(30) }
-    :dan => 1s * rng.below(500)
-  }
-}
-
-// The plain version's clock is far ahead of the planner's, so that it can show when a restored
-// key's idle period began.
-fn model_time(time: MonotonicTime) -> MonotonicTime { time + 1000h }
-
-// Some are shorter than a startup time or a preload window, and some outlast several uses.
-fn draw_lifetime(edit rng: random.Rng) -> Lifetime {
-  if rng.below(2) == 0 { 5s + 1s * rng.below(60) } else { 1m + 1s * rng.below(600) }
-}
-
-// Restarts both, with a new budget, other settings and a clock that may have only just started.
-fn restart(edit host: Host, edit model: Model, edit rng: random.Rng) {
-  (age, budget) = (1s * rng.below(330) - 30s, Size(4 + rng.below(12)))
-  now = MonotonicTime.distant_past() + 1m * rng.below(3)
-  settings = Settings {
-    ..host.settings,
-    min_gaps: Capacity(4 + rng.below(5)),
-    max_gaps: Capacity(8 + rng.below(13)),
-    margin_percent: Percent(rng.below(20)),
-    forget_after: 7m + 1m * rng.below(10),
-    lifetime: if host.settings.lifetime is none { none } else { draw_lifetime(edit rng) },
-  }
-
-  model.restart(model_time(host.now), age, model_time(now), budget, settings)
-  host.restart(age, now, budget, settings)
-  expect host.planner.next_wake().map(model_time) == model.next_wake(model_time(now))
-  for key in Name.all {
-    gaps = model.items.get(key)?.gaps else []
-    expect host.planner.gap_count(key) == gaps.size
-    expect host.planner.plan(key) == (model.items.get(key)?.plan else plain_plan([], 0s, settings))
-  }
-}
-
-// Runs both through five hours of traffic, and returns the plain version.
-fn compare(
-  seed: Int,
-  longest_startup: Duration,
-  default_keep_alive: Span,
-  has_restarts: Bool,
-  has_lifetime: Bool = false,
-) -> Model {
-  var rng = random.new(u64(seed))
-  budget = Size(4 + rng.below(12))
-  settings = Settings {
-    min_gaps: 5,
-    max_gaps: 20,
-    default_keep_alive,
-    irregular_keep_alive: 5m,
-    outlier_percent: Percent(rng.below(12)),
-    margin_percent: Percent(rng.below(20)),
-    min_margin: 1s * rng.below(20),
-    forget_after: 7m + 1m * rng.below(10),
-    lifetime: if has_lifetime { draw_lifetime(edit rng) } else { none },
-  }
-
-  var host = Host.new(budget, settings), model = Model { budget, settings }
-  var next_use = Map.of(Name.all, key => (key, host.now))
-  for _ in 0..1500 {
-    now = host.now + 1s * rng.below(25)
-
-    // Some calls come at just the time that was asked for, and the rest are late.
-    while host.planner.next_wake() is some(wake) and wake <= now and rng.below(2) == 0 {
-      host.now = max(host.now, wake)
-      expect_same(host.advance(), model.advance(model_time(host.now)))
-      expect host.planner.next_wake().map(model_time) == model.next_wake(model_time(host.now))
-    }
-
-    host.now = now
-    for key in Name.all {
-      if next_use[key] > host.now { continue }
-      next_use[key] = host.now + next_gap(key, edit rng)
-      (size, startup) = (Size(rng.below(8)), 1s * rng.below(longest_startup / 1s))
-      actions = host.begin(key, size, startup)
-      expect_same(actions, model.begin(key, size, startup, model_time(host.now)))
-      expect host.planner.plan(key) == model.items[key].plan
-      expect host.planner.gap_count(key) == model.items[key].gaps.size
-    }
-
-    while not host.uses.is_empty() and rng.below(3) > 0 {
-      position = rng.below(host.uses.size)
-
-      // A use whose load was lost tends to hang.
-      if not host.holds(host.uses[position].load) and rng.below(50) > 0 { continue }
-      expect_same(host.end(position), model.end(position, model_time(host.now)))
-    }
-
-    if rng.below(4) > 0 {
-      expect_same(host.advance(), model.advance(model_time(host.now)))
-    }
-
-    // Of the latest loads, some are still held, and some have been replaced.
-    if rng.below(25) == 0 and not host.loads.is_empty() {
-      var position = host.loads.size - 1 - rng.below(min(host.loads.size, 8))
-      if rng.below(2) == 0 and host.uses.last() is some(use) { position = use.load.id.number }
-      host.lose(position)
-      model.lose(host.loads[position].key, position)
-    }
-
-    if rng.below(500) == 0 {
-      key = Name.all[rng.below(Name.all.size)]
-      expect_same(host.forget(key), model.forget(key))
-    }
-
-    if has_restarts and rng.below(100) == 0 {
-      stopped_at = host.now
-      restart(edit host, edit model, edit rng)
-      for key in Name.all { next_use[key] = host.now + (next_use[key] - stopped_at) }
-    }
-  }
-
-  model
-}
-
-test "the planner acts as the plain version does" {
-  set_time_limit(120s)
-
-  // Loads that take much of a gap are often still under way when keys are ranked.
-  longest_startup = each(15s, 2m)
-
-  // The longer of these outlasts every preload window.
-  default_keep_alive = each(3m, 12m)
-  has_restarts = each(false, true)
-  var displaced_count = 0
-  for seed in 0..30 {
-    displaced_count += compare(
-      seed, longest_startup, default_keep_alive, has_restarts,
-    ).displaced_count
-  }
-
-  // The runs would show little if preloads never had to compete.
-  expect displaced_count > 100
-}
-
-test "with a lifetime, the planner acts as the plain version does" {
-  set_time_limit(120s)
-  longest_startup = each(15s, 2m)
-  default_keep_alive = each(3m, 12m)
-  has_restarts = each(false, true)
-  models = List.filled_by(
-    20,
-    seed => compare(seed, longest_startup, default_keep_alive, has_restarts, has_lifetime: true),
-  )
-  expect models.sum(model => model.displaced_count) > 50
-  expect models.sum(model => model.renewal_count) > 50
-  expect models.sum(model => model.replacement_count) > 10
 }
