@@ -21,7 +21,8 @@ pub data Settings {
   default_keep_alive: Span = 10m,
   // How long an idle resource is kept if its key's gaps have no pattern.
   irregular_keep_alive: Span = 20m,
-  // The share of gaps that may come after a learned expiry. As many again may fall in its pause.
+  // The largest share of gaps that may come after a preload window. As many again may fall in the
+  // quiet stretch before it.
   outlier_percent: Percent = 5,
   // A learned time is moved by this share of itself, in the direction that keeps a resource loaded.
   margin_percent: Percent = 10,
@@ -51,14 +52,14 @@ type Quiet { start: Duration, end: Duration }
 // A quiet stretch that makes a key regular, and its longest gap, outliers aside.
 type Pattern { quiet: Quiet, longest: Duration }
 
-// The next stretch to try covers the bins from `first` up to `next`, which hold `inside` gaps.
-// It has `after` gaps after it, outliers aside.
+// A search that slides a stretch over the bins, from the shortest gaps up, and never moves it back.
 type QuietSearch {
-  first: Int = 0,
-  next: Int = 0,
-  inside: Int = 0,
-  after: Int = 0,
-  best: Quiet? = none,
+  // The next stretch to try covers the bins from `start_bin` up to, but not including, `end_bin`.
+  start_bin: Int = 0,
+  end_bin: Int = 0,
+  gaps_before_start: Int = 0,
+  gaps_before_end: Int = 0,
+  longest_found: Quiet? = none,
 }
 
 pub fn schedule_for(gaps: Histogram, startup: Span, settings: Settings) -> Schedule {
@@ -99,20 +100,22 @@ fn learn(gaps: Histogram, startup: Span, settings: Settings) -> Schedule? {
 
 // Judges the gaps with this many outliers, then with one fewer, and so on, until a pattern shows.
 //
-// Fewer outliers can only shorten a quiet stretch and lengthen the longest gap, so a stretch that
-// has fallen short once always will. Nothing new can show until another bin stops being set aside,
-// and then one search can go on from where it stopped.
+// The outliers are set aside from the longest gap down, in whole bins. Fewer of them can only
+// shorten a quiet stretch and lengthen the longest gap, so a stretch that has fallen short once
+// always will. Nothing new can show until another bin is kept. So this judges once for each bin
+// that could be the last one kept, and a single search carries on through them all.
 fn first_pattern(gaps: Histogram, most_outliers: Int) -> Pattern? {
-  var search = QuietSearch {}, set_aside = gaps.gap_count()
-  for at, bin in gaps.bins {
-    // This is the most outliers with which this bin isn't set aside.
-    outliers = min(most_outliers, set_aside - 1)
-    set_aside -= bin.count
-    search.after += bin.count
-    if set_aside > outliers { continue }
+  var search = QuietSearch {}, kept_count = 0
+  for last_kept, bin in gaps.bins {
+    // With any more outliers than this, the bin would be set aside too.
+    outliers = min(most_outliers, gaps.gap_count() - kept_count - 1)
+    kept_count += bin.count
+    set_aside_count = gaps.gap_count() - kept_count
+    if set_aside_count > outliers { continue }
 
-    search.go_on(gaps.bins[..=at], outliers)
-    if search.best is some(quiet) and quiet.length() >= percent_of(bin.end(), min_quiet_percent) {
+    search.try_new_stretches(gaps.bins[..=last_kept], kept_count, outliers)
+    quiet = search.longest_found else continue
+    if quiet.length() >= percent_of(bin.end(), min_quiet_percent) {
       return Pattern { quiet, longest: bin.end() }
     }
   }
@@ -120,24 +123,27 @@ fn first_pattern(gaps: Histogram, most_outliers: Int) -> Pattern? {
   none
 }
 
-// Looks for the longest stretch with at most `outliers` gaps in it, and a cluster of gaps after it.
-fn QuietSearch.go_on(edit self, bins: [Bin], outliers: Int) {
-  while @after >= min_cluster {
-    decreases bins.size - @next
+// Moves the stretch's end on for as long as a cluster of the bins' gaps comes after it. For each
+// end, it tries the longest stretch that has at most `outliers` gaps inside.
+fn QuietSearch.try_new_stretches(edit self, bins: [Bin], gap_count: Int, outliers: Int) {
+  while gap_count - @gaps_before_end >= min_cluster {
+    decreases bins.size - @end_bin
 
-    while @inside > outliers {
-      decreases bins.size - @first
+    while @gaps_before_end - @gaps_before_start > outliers {
+      decreases bins.size - @start_bin
 
-      @inside -= bins[@first].count
-      @first += 1
+      @gaps_before_start += bins[@start_bin].count
+      @start_bin += 1
     }
 
-    bin = bins[@next]
-    quiet = Quiet { start: if @first == 0 { 0s } else { bins[@first - 1].end() }, end: bin.start() }
-    if @best is not some(best) or quiet.length() > best.length() { @best = quiet }
-    @inside += bin.count
-    @after -= bin.count
-    @next += 1
+    start = if @start_bin == 0 { 0s } else { bins[@start_bin - 1].end() }
+    quiet = Quiet { start, end: bins[@end_bin].start() }
+    if @longest_found is not some(longest) or quiet.length() > longest.length() {
+      @longest_found = quiet
+    }
+
+    @gaps_before_end += bins[@end_bin].count
+    @end_bin += 1
   }
 }
 
