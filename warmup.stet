@@ -102,7 +102,7 @@ pub type Planner<K: Key + Copy + Owned> {
   claim every key: K { @ranking.has(key) == @pool.is_spare(key) }
   claim @ranking.is_fresh(@histories, @now)
   claim every _, known in @histories {
-    follows_default_rule(known.plan, known.gaps.gap_count(), @settings)
+    follows_default_rule(known.schedule.plan, known.gaps.gap_count(), @settings)
   }
   claim every _, known in @histories { known.gaps.gap_count() <= @settings.max_gaps }
   claim every method { @budget == old @budget and @settings == old @settings }
@@ -366,7 +366,7 @@ pub fn Planner.next_wake(self) -> MonotonicTime? {
 pub fn Planner.plan(self, key: K) -> Plan {
   claim follows_default_rule(result, @gap_count(key), @settings)
 
-  if @histories.get(key) is some(known) { known.plan } else { History.new(@settings, @now).plan }
+  @histories.get(key)?.schedule.plan else planning.default_plan(@settings)
 }
 
 // How many of a key's idle gaps are on record.
@@ -448,14 +448,8 @@ fn Planner.record_use(edit self, key: K, size: Size, startup: Span) -> Use<K> {
   ends_gap = @histories.has(key) and not @pool.is_in_use(key)
   edit known = @histories.get_or_insert_by(key, () => History.new(@settings, @now))
   if ends_gap { known.gaps.record(known.idle_at(@now), @settings.max_gaps) }
-
-  known.latest_use = @pool.use_count
-  known.size = size
-  known.startup = startup
+  known.set_latest_use(@pool.use_count, size, startup, @settings)
   if not @pool.is_loaded(key) { known.ready_at = @now + startup }
-  schedule = planning.schedule_for(known.gaps, startup, @settings)
-  known.plan = schedule.plan
-  known.window_end = schedule.window_end
   use = @pool.begin_use(key, size, startup, @now)
   @caller = proof_only(@caller.begin_use(use.load, size, startup))
   use

@@ -1,7 +1,7 @@
 // What's known of one key, and where it stands in its plan.
 
 import ./histogram { Bin, Histogram, Span }
-import ./planning { Plan, Schedule, Settings }
+import ./planning { Schedule, Settings }
 import ./save_format { SavedKey }
 
 // A preload that finds no room is tried this many times, spread over its window.
@@ -11,9 +11,7 @@ const clock_start = MonotonicTime.distant_past()
 
 pub data History {
   gaps: Histogram,
-  plan: Plan,
-  // The idle time at which its preload window ends.
-  window_end: Duration,
+  schedule: Schedule,
   // The number of its latest use, which is negative if that came before a restore, and what that
   // use reported.
   latest_use: Int,
@@ -31,12 +29,9 @@ pub data History {
 pub type Stage = kept(MonotonicTime) | paused(MonotonicTime) | awaited(MonotonicTime) | expired
 
 pub fn History.new(settings: Settings, now: MonotonicTime) -> History {
-  gaps = Histogram.new()
-  Schedule { plan, window_end } = planning.schedule_for(gaps, 0s, settings)
   History {
-    plan,
-    window_end,
-    gaps,
+    gaps: Histogram.new(),
+    schedule: Schedule { plan: planning.default_plan(settings) },
     latest_use: 0,
     size: 0,
     startup: 0s,
@@ -52,21 +47,28 @@ pub fn History.restore(
   now: MonotonicTime,
   settings: Settings,
 ) -> History {
-  gaps = Histogram.restore(saved.gaps, settings.max_gaps)
-  Schedule { plan, window_end } = planning.schedule_for(gaps, saved.startup, settings)
-  idle = saved.idle + max(age, 0s)
-  History {
-    plan,
-    window_end,
-    gaps,
-    latest_use,
-    size: saved.size,
-    startup: saved.startup,
-    idle_since: now - clock_start - idle,
-    ready_at: now,
-  }
+  var known = History.new(settings, now)
+  known.gaps = Histogram.restore(saved.gaps, settings.max_gaps)
+  known.set_latest_use(latest_use, saved.size, saved.startup, settings)
+  known.set_idle(saved.idle + max(age, 0s), now)
+  known
 }
 
+// Keeps what a use reported, and plans the idle period after it from the gaps that are on record.
+pub fn History.set_latest_use(
+  edit self,
+  number: Int,
+  size: Size,
+  startup: Span,
+  settings: Settings,
+) {
+  @latest_use = number
+  @size = size
+  @startup = startup
+  @schedule = planning.schedule_for(@gaps, startup, settings)
+}
+
+// Says how long it has been idle at this time.
 pub fn History.set_idle(edit self, idle: Span, now: MonotonicTime) {
   claim @idle_at(now) == idle
 
@@ -79,12 +81,12 @@ pub fn History.idle_at(self, now: MonotonicTime) -> Duration { now - clock_start
 // When it has been idle for this long, or the clock's start if that's later.
 pub fn History.time_at(self, idle: Duration) -> MonotonicTime { clock_start + (@idle_since + idle) }
 
-pub fn History.expiry(self) -> MonotonicTime { @time_at(@plan.expire_after) }
+pub fn History.expiry(self) -> MonotonicTime { @time_at(@schedule.plan.expire_after) }
 
 pub fn History.stage_at(self, now: MonotonicTime) -> Stage {
   expiry = @expiry()
   if now >= expiry { return :expired }
-  pause = @plan.pause else return :kept(expiry)
+  pause = @schedule.plan.pause else return :kept(expiry)
   unload_at = @time_at(pause.unload_after)
   preload_at = @time_at(pause.preload_after)
   if now < unload_at {
@@ -97,7 +99,7 @@ pub fn History.stage_at(self, now: MonotonicTime) -> Stage {
 }
 
 pub fn History.is_in_preload_window(self, now: MonotonicTime) -> Bool {
-  @stage_at(now) is :awaited(_) and now < @time_at(@window_end)
+  @stage_at(now) is :awaited(_) and now < @time_at(@schedule.window_end)
 }
 
 // A load that takes its whole lifetime to start would never be ready.
@@ -108,8 +110,8 @@ pub fn History.may_preload(self, now: MonotonicTime, settings: Settings) -> Bool
 
 // When to try again after a preload has found no room. After the last try, it's the expiry.
 pub fn History.next_try(self, now: MonotonicTime) -> MonotonicTime {
-  pause = @plan.pause else panic("only a plan with a pause has a preload")
-  interval = (@window_end - pause.preload_after) / preload_tries + 1us
+  pause = @schedule.plan.pause else panic("only a plan with a pause has a preload")
+  interval = (@schedule.window_end - pause.preload_after) / preload_tries + 1us
   if @is_in_preload_window(now + interval) { now + interval } else { @expiry() }
 }
 
@@ -122,7 +124,7 @@ pub fn History.expected_saving(self, now: MonotonicTime) -> Duration {
 
   // A key that has never returned has one chance in ten. From its first gap, the chance is even.
   if @gaps.gap_count() == 0 { return @startup / 10 }
-  if @plan.policy == :default { return @startup / 2 }
+  if @schedule.plan.policy == :default { return @startup / 2 }
 
   // One is added for a gap that's longer than any so far, so a short record is trusted less.
   possible = @bins_ahead(now)
@@ -156,7 +158,7 @@ pub fn History.next_review(self, now: MonotonicTime) -> MonotonicTime? {
 
   (:kept(until) | :paused(until) | :awaited(until)) = @stage_at(now) else return none
   stage_end = min(until, @expiry())
-  if @plan.policy == :default { return stage_end }
+  if @schedule.plan.policy == :default { return stage_end }
   bin = @bins_ahead(now).first() else return stage_end
   min(@time_at(bin.end()), stage_end)
 }
@@ -179,7 +181,7 @@ pub spec fn History.saving_at(self, now: MonotonicTime) -> Duration {
 
   (:kept(until) | :awaited(until)) = @stage_at(now) else return 0s
   if @gaps.gap_count() == 0 { return @startup / 10 }
-  if @plan.policy == :default { return @startup / 2 }
+  if @schedule.plan.policy == :default { return @startup / 2 }
   @mean_saved(@possible_at(now), until) * 1us
 }
 
@@ -222,7 +224,7 @@ proof fn total_is_bounded(known: History, bins: [Bin], unload_at: MonotonicTime,
 }
 
 pub proof fn saves_within_time_left(known: History, now: MonotonicTime) {
-  require known.plan.policy != :default and known.gaps.gap_count() > 0
+  require known.schedule.plan.policy != :default and known.gaps.gap_count() > 0
   require known.ready_at == now + known.startup
   claim known.saving_at(now) <= known.time_left(now)
     or known.ready_at == MonotonicTime.distant_future()
@@ -248,10 +250,10 @@ proof fn same_bins_possible(known: History, now: MonotonicTime, later: Monotonic
 
 proof fn same_saving(known: History, now: MonotonicTime, later: MonotonicTime) {
   require now <= later and known.stage_at(later) == known.stage_at(now)
-  require known.plan.policy == :default
+  require known.schedule.plan.policy == :default
     or known.possible_at(now).first() is not some(bin)
     or later < known.time_at(bin.end())
   claim known.saving_at(later) == known.saving_at(now)
 
-  if known.plan.policy != :default { same_bins_possible(known, now, later) }
+  if known.schedule.plan.policy != :default { same_bins_possible(known, now, later) }
 }

@@ -62,6 +62,10 @@ type QuietSearch {
   longest_found: Quiet? = none,
 }
 
+pub fn default_plan(settings: Settings) -> Plan {
+  Plan { policy: :default, expire_after: settings.default_keep_alive }
+}
+
 pub fn schedule_for(gaps: Histogram, startup: Span, settings: Settings) -> Schedule {
   claim (result.plan.policy == :default) == (gaps.gap_count() < settings.min_gaps)
   claim result.plan.policy == :learned or result.plan.pause is none
@@ -71,10 +75,7 @@ pub fn schedule_for(gaps: Histogram, startup: Span, settings: Settings) -> Sched
     :learned => result.plan.expire_after >= settings.default_keep_alive
   }
 
-  if gaps.gap_count() < settings.min_gaps {
-    return Schedule { plan: Plan { policy: :default, expire_after: settings.default_keep_alive } }
-  }
-
+  if gaps.gap_count() < settings.min_gaps { return Schedule { plan: default_plan(settings) } }
   learn(gaps, startup, settings)
     else Schedule { plan: Plan { policy: :irregular, expire_after: settings.irregular_keep_alive } }
 }
