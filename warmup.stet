@@ -185,11 +185,15 @@ fn Planner.from_saved(
     invariant planner.is_unused(budget, settings) and planner.now == now
     invariant planner.knows_only(keys, age)
 
-    planner.histories[key] = History.restore(saved, latest_use, age, now, settings)
+    known = History.restore(saved, latest_use, age, now, settings)
+    latest_use += 1
+
+    // A key that's due to be forgotten is left out. A preload that's due is left for the next call.
+    next_change = known.next_change(now, settings) else continue
+    planner.timers.set(key, if known.may_preload(now, settings) { now } else { next_change })
+    planner.histories[key] = known
     planner.caller =
       proof_only(planner.caller.recall(key, Report { size: saved.size, startup: saved.startup }))
-    planner.resume(key)
-    latest_use += 1
   }
 
   planner
@@ -403,17 +407,6 @@ fn Planner.saved_keys(self, now: MonotonicTime) -> Map<K, SavedKey> {
   keys
 }
 
-// Moves a restored key into the stage that it has reached, which may be to forget it. A preload
-// that's due is left for the next call.
-fn Planner.resume(edit self, key: K) {
-  proved require not @is_in_use(key) and not @is_loaded(key)
-  claim not @is_loaded(key) and @pool.differs_only_at(key, old @pool)
-  claim @has_same_histories(old self)
-
-  var no_actions = List<Action<K>>()
-  if @run_timer(key, edit no_actions) { @timers.set(key, @now) }
-}
-
 fn Planner.move_to(edit self, now: MonotonicTime) {
   claim identical(@caller, (old @caller).at(now))
 
@@ -449,7 +442,7 @@ fn Planner.record_use(edit self, key: K, size: Size, startup: Span) -> Use<K> {
   edit known = @histories.get_or_insert_by(key, () => History.new(@settings, @now))
   if ends_gap { known.gaps.record(known.idle_at(@now), @settings.max_gaps) }
   known.set_latest_use(@pool.use_count, size, startup, @settings)
-  if not @pool.is_loaded(key) { known.ready_at = @now + startup }
+  if not @pool.is_loaded(key) { known.begin_load(@now) }
   use = @pool.begin_use(key, size, startup, @now)
   @caller = proof_only(@caller.begin_use(use.load, size, startup))
   use
@@ -520,33 +513,22 @@ fn Planner.run_timer(edit self, key: K, edit actions: List<Action<K>>) -> Bool {
   claim if result { @is_awaited(key) }
   claim Planner.unload(cause: :space) never called
   claim if @is_loaded(key) { (old self).is_loaded(key) }
-  claim @has_same_histories(old self)
   claim @pool.differs_only_at(key, old @pool)
   claim every other: K {
-    other == key or identical(@histories.get(other), (old @histories).get(other))
+    (other == key and not @histories.has(key))
+      or identical(@histories.get(other), (old @histories).get(other))
   }
 
   claim if (old self).is_safe(old actions) { @is_safe(actions) }
   claim stays_in_step(old @caller, old actions, @caller, actions)
 
-  match @histories[key].stage_at(@now) {
-    :awaited(_) if not @pool.is_loaded(key) and @histories[key].may_preload(@now, @settings) => {
-      @histories[key].ready_at = @now + @histories[key].startup
-      return true
-    }
-    // The timer stays if the resource is lost, so one that's lost in its window isn't loaded again.
-    :kept(until) | :awaited(until) => @timers.set(key, until)
-    :paused(until) => {
-      @unload(key, :plan, edit actions)
-      @timers.set(key, until)
-    }
-    :expired => {
-      @unload(key, :plan, edit actions)
-      forget_at = @histories[key].time_at(@settings.forget_after)
-      if @now < forget_at { @timers.set(key, forget_at) } else { @drop_history(key) }
-    }
-  }
+  known = @histories[key]
+  if known.may_preload(@now, @settings) and not @pool.is_loaded(key) { return true }
+  next_change = known.next_change(@now, @settings)
+  if known.stage_at(@now) is :paused(_) | :expired { @unload(key, :plan, edit actions) }
 
+  // The timer stays if the resource is lost, so one that's lost in its window isn't loaded again.
+  if next_change is some(time) { @timers.set(key, time) } else { @drop_history(key) }
   false
 }
 
@@ -572,7 +554,7 @@ fn Planner.preload_all(edit self, keys: [K], edit actions: List<Action<K>>) {
   claim if (old self).is_safe(old actions) { @is_safe(actions) }
   claim stays_in_step(old @caller, old actions, @caller, actions)
 
-  var ranked = keys.map(key => (ranking.rank_of(@histories[key], @now), key))
+  var ranked = keys.map(key => (ranking.rank_of_preload(@histories[key], @now), key))
   ranked.sort_by(candidate => candidate.0)
   prove every later in 0..ranked.size {
     every earlier in 0..later { ranked[earlier].1 != ranked[later].1 }
@@ -588,14 +570,15 @@ fn Planner.preload_all(edit self, keys: [K], edit actions: List<Action<K>>) {
 
 fn Planner.try_preload(edit self, key: K, saving: Duration, edit actions: List<Action<K>>) {
   proved require @is_awaited(key) and @gap_count(key) >= @settings.min_gaps
-  proved require @histories.get(key) is some(known) and saving == known.saving_at(@now)
+  proved require @histories.get(key) is some(known)
+    and saving == known.saving_at(@now, @now + known.startup)
 
   // However the saving is estimated, a load can't save more time than it has before its use. The
   // exception is one that would outlast the clock, since that counts as ready when the clock ends.
   proved require saving <= @histories[key].time_left(@now)
     or @now + @histories[key].startup == MonotonicTime.distant_future()
   claim @keeps_what_fits(old self)
-  claim @gives_up_less_than(saving, old actions, actions)
+  claim (old self).gives_up_less_than(saving, old actions, actions)
 
   // If it wouldn't fit even with every idle resource gone, none of them is looked at.
   claim if (old @pool).space_in_use + (old @histories)[key].size > @budget {
@@ -619,10 +602,12 @@ fn Planner.try_preload(edit self, key: K, saving: Duration, edit actions: List<A
     return
   }
 
-  id = @pool.preload(key, size, @now, @histories[key].ready_at)
+  edit known = @histories[key]
+  known.begin_load(@now)
+  id = @pool.preload(key, size, @now, known.ready_at)
   actions.push(:preload(Load { key, id }))
   @caller = proof_only(@caller.after(:preload(Load { key, id })))
-  @timers.set(key, @histories[key].expiry())
+  @timers.set(key, known.expiry())
   if @settings.lifetime is some(lifetime) { @lifetimes.set(key, @now + lifetime) }
   if size > 0 { @ranking.add(key, @now) }
 }
@@ -631,7 +616,7 @@ fn Planner.try_preload(edit self, key: K, saving: Duration, edit actions: List<A
 fn Planner.displace(edit self, space: i128, saving: Duration, edit actions: List<Action<K>>) {
   claim @needed_each_unload(space, old self)
   claim @pool.space_used <= old @pool.space_used - space or identical(@pool, old @pool)
-  claim @gives_up_less_than(saving, old actions, actions)
+  claim (old self).gives_up_less_than(saving, old actions, actions)
   claim every key: K {
     if @is_loaded(key) { (old self).is_loaded(key) }
   }
@@ -735,14 +720,6 @@ spec fn Planner.knows_only(self, keys: Map<K, SavedKey>, age: Duration) -> Bool 
   }
 }
 
-// Each key that's still known is as it was, apart from when its load would be ready.
-spec fn Planner.has_same_histories(self, earlier: Planner<K>) -> Bool {
-  every key, known in @histories {
-    earlier.histories.get(key) is some(before)
-      and identical(known, History { ..before, ready_at: known.ready_at })
-  }
-}
-
 spec fn Planner.has_cause(self, key: K, cause: Cause) -> Bool {
   known = @histories.get(key) else return cause == :request
   match cause {
@@ -835,15 +812,14 @@ spec fn Planner.are_awaited(self, keys: [K]) -> Bool {
   has_no_repeats(keys) and every key in keys { @is_awaited(key) }
 }
 
-// The key is idle and isn't loaded, it's in its preload window, it would be ready within any
-// lifetime, and it's ranked as a load that begins now.
+// The key is idle and isn't loaded, it's in its preload window, and it would be ready within any
+// lifetime.
 spec fn Planner.is_awaited(self, key: K) -> Bool {
   known = @histories.get(key) else return false
   not @pool.is_in_use(key)
     and not @pool.is_loaded(key)
     and known.is_in_preload_window(@now)
     and (@settings.lifetime is not some(lifetime) or known.startup < lifetime)
-    and known.ready_at == @now + known.startup
 }
 
 // A use adds a gap if it ends an idle period.

@@ -20,7 +20,7 @@ pub data History {
   // When its last use ended, measured from `clock_start`. It's negative if that's earlier than any
   // time that the clock can show. This means nothing while the key is in use.
   idle_since: Duration,
-  // When its load finishes, or would if the preload that's due began now.
+  // When the load that the pool holds for it is ready. This means nothing while it isn't loaded.
   ready_at: MonotonicTime,
 }
 
@@ -68,6 +68,8 @@ pub fn History.set_latest_use(
   @schedule = planning.schedule_for(@gaps, startup, settings)
 }
 
+pub fn History.begin_load(edit self, now: MonotonicTime) { @ready_at = now + @startup }
+
 // Says how long it has been idle at this time.
 pub fn History.set_idle(edit self, idle: Span, now: MonotonicTime) {
   claim @idle_at(now) == idle
@@ -98,6 +100,13 @@ pub fn History.stage_at(self, now: MonotonicTime) -> Stage {
   }
 }
 
+// When its stage ends or, once it has expired, when it's to be forgotten. It's none after that.
+pub fn History.next_change(self, now: MonotonicTime, settings: Settings) -> MonotonicTime? {
+  if @stage_at(now) is :kept(until) | :paused(until) | :awaited(until) { return until }
+  forget_at = @time_at(settings.forget_after)
+  if now < forget_at { forget_at } else { none }
+}
+
 pub fn History.is_in_preload_window(self, now: MonotonicTime) -> Bool {
   @stage_at(now) is :awaited(_) and now < @time_at(@schedule.window_end)
 }
@@ -115,10 +124,10 @@ pub fn History.next_try(self, now: MonotonicTime) -> MonotonicTime {
   if @is_in_preload_window(now + interval) { now + interval } else { @expiry() }
 }
 
-// The startup time that having the resource loaded is expected to save. It only saves any if its
-// next use comes before the plan unloads it anyway.
-pub fn History.expected_saving(self, now: MonotonicTime) -> Duration {
-  claim result == @saving_at(now)
+// The startup time that a load which is ready at this time is expected to save. It only saves any
+// if the next use comes before the plan unloads it anyway.
+pub fn History.expected_saving(self, now: MonotonicTime, ready_at: MonotonicTime) -> Duration {
+  claim result == @saving_at(now, ready_at)
 
   (:kept(until) | :awaited(until)) = @stage_at(now) else return 0s
 
@@ -130,7 +139,7 @@ pub fn History.expected_saving(self, now: MonotonicTime) -> Duration {
   possible = @bins_ahead(now)
   gap_count = possible.sum(bin => Int(bin.count)) + 1
   unload_after = @idle_at(until)
-  ready_after = (@ready_at - clock_start).micros() - @idle_since.micros()
+  ready_after = (ready_at - clock_start).micros() - @idle_since.micros()
   total = possible.sum(bin => i128(bin.count) * @saved_in(bin, unload_after, ready_after))
   Int(total / gap_count) * 1us
 }
@@ -143,12 +152,12 @@ fn History.saved_in(self, bin: Bin, unload_after: Duration, ready_after: Int) ->
   max(@startup.micros() - wait, 0)
 }
 
-// When the expected saving may next change, which is at the end of the stage or of a bin.
+// When its load's expected saving may next change, which is at the end of the stage or of a bin.
 pub fn History.next_review(self, now: MonotonicTime) -> MonotonicTime? {
   claim if result is some(review) { now < review }
   claim every later: MonotonicTime {
     if now <= later and (result is not some(review) or later < review) {
-      @saving_at(later) == @saving_at(now)
+      @saving_at(later, @ready_at) == @saving_at(now, @ready_at)
     }
   } by {
     if now <= later and (result is not some(review) or later < review) {
@@ -174,7 +183,7 @@ fn History.bins_ahead(self, now: MonotonicTime) -> [Bin] {
 }
 
 // The expected saving, as NOTES.md defines it.
-pub spec fn History.saving_at(self, now: MonotonicTime) -> Duration {
+pub spec fn History.saving_at(self, now: MonotonicTime, ready_at: MonotonicTime) -> Duration {
   opaque
 
   claim 0s <= result <= @startup
@@ -182,20 +191,30 @@ pub spec fn History.saving_at(self, now: MonotonicTime) -> Duration {
   (:kept(until) | :awaited(until)) = @stage_at(now) else return 0s
   if @gaps.gap_count() == 0 { return @startup / 10 }
   if @schedule.plan.policy == :default { return @startup / 2 }
-  @mean_saved(@possible_at(now), until) * 1us
+  @mean_saved(@possible_at(now), ready_at, until) * 1us
 }
 
-spec fn History.mean_saved(self, bins: [Bin], unload_at: MonotonicTime) -> Int {
+spec fn History.mean_saved(
+  self,
+  bins: [Bin],
+  ready_at: MonotonicTime,
+  unload_at: MonotonicTime,
+) -> Int {
   claim 0 <= result <= @startup.micros() by {
-    total_is_bounded(self, bins, unload_at, @startup.micros())
+    total_is_bounded(self, bins, ready_at, unload_at, @startup.micros())
   }
 
-  bins.sum(bin => Int(bin.count) * @micros_saved(bin, unload_at))
+  bins.sum(bin => Int(bin.count) * @micros_saved(bin, ready_at, unload_at))
     / (bins.sum(bin => Int(bin.count)) + 1)
 }
 
-spec fn History.micros_saved(self, bin: Bin, unload_at: MonotonicTime) -> Int {
-  late = (@ready_at - @time_at(bin.end())).micros()
+spec fn History.micros_saved(
+  self,
+  bin: Bin,
+  ready_at: MonotonicTime,
+  unload_at: MonotonicTime,
+) -> Int {
+  late = (ready_at - @time_at(bin.end())).micros()
   if @time_at(bin.start()) >= unload_at or late >= @startup.micros() { return 0 }
   if late <= 0 { @startup.micros() } else { @startup.micros() - late }
 }
@@ -211,28 +230,36 @@ spec fn History.possible_at(self, now: MonotonicTime) -> [Bin] {
   @gaps.bins.filter(bin => now < @time_at(bin.end()))
 }
 
-proof fn total_is_bounded(known: History, bins: [Bin], unload_at: MonotonicTime, most: Int) {
-  require every bin in bins { known.micros_saved(bin, unload_at) <= most }
+proof fn total_is_bounded(
+  known: History,
+  bins: [Bin],
+  ready_at: MonotonicTime,
+  unload_at: MonotonicTime,
+  most: Int,
+) {
+  require every bin in bins { known.micros_saved(bin, ready_at, unload_at) <= most }
   claim 0
-    <= bins.sum(bin => Int(bin.count) * known.micros_saved(bin, unload_at))
+    <= bins.sum(bin => Int(bin.count) * known.micros_saved(bin, ready_at, unload_at))
     <= bins.sum(bin => Int(bin.count)) * most
   decreases bins.size
 
   if bins.size > 0 {
-    total_is_bounded(known, bins[..bins.size - 1], unload_at, most)
+    total_is_bounded(known, bins[..bins.size - 1], ready_at, unload_at, most)
   }
 }
 
 pub proof fn saves_within_time_left(known: History, now: MonotonicTime) {
+  spec ready_at = now + known.startup
+
   require known.schedule.plan.policy != :default and known.gaps.gap_count() > 0
-  require known.ready_at == now + known.startup
-  claim known.saving_at(now) <= known.time_left(now)
-    or known.ready_at == MonotonicTime.distant_future()
+
+  claim known.saving_at(now, ready_at) <= known.time_left(now)
+    or ready_at == MonotonicTime.distant_future()
 
   histogram.bins_end_in_order(known.gaps)
   if known.stage_at(now) is :kept(until) | :awaited(until)
-      and known.ready_at < MonotonicTime.distant_future() {
-    total_is_bounded(known, known.possible_at(now), until, known.time_left(now).micros())
+      and ready_at < MonotonicTime.distant_future() {
+    total_is_bounded(known, known.possible_at(now), ready_at, until, known.time_left(now).micros())
   }
 }
 
@@ -253,7 +280,7 @@ proof fn same_saving(known: History, now: MonotonicTime, later: MonotonicTime) {
   require known.schedule.plan.policy == :default
     or known.possible_at(now).first() is not some(bin)
     or later < known.time_at(bin.end())
-  claim known.saving_at(later) == known.saving_at(now)
+  claim known.saving_at(later, known.ready_at) == known.saving_at(now, known.ready_at)
 
   if known.schedule.plan.policy != :default { same_bins_possible(known, now, later) }
 }

@@ -9,10 +9,17 @@ import ./keyed_queue { KeyedQueue }
 // An expected saving, and then the number of the key's latest use, which settles a tie.
 pub type Rank = (Duration, Int)
 
-pub fn rank_of(known: History, now: MonotonicTime) -> Rank {
+fn rank_of(known: History, now: MonotonicTime) -> Rank {
   claim result == rank_at(known, now)
 
-  (known.expected_saving(now), known.latest_use)
+  (known.expected_saving(now, known.ready_at), known.latest_use)
+}
+
+// A key that isn't loaded is ranked as a load that begins now.
+pub fn rank_of_preload(known: History, now: MonotonicTime) -> Rank {
+  claim result == (known.saving_at(now, now + known.startup), known.latest_use)
+
+  (known.expected_saving(now, now + known.startup), known.latest_use)
 }
 
 pub type Ranking<K: Key + Copy + Owned> {
@@ -128,7 +135,8 @@ pub fn save_less_than<K: Key + Copy + Owned>(
 
   var saving = 0s
   for key in keys {
-    saving += histories[key].expected_saving(now)
+    known = histories[key]
+    saving += known.expected_saving(now, known.ready_at)
     if saving >= limit { return false }
   }
 
@@ -162,7 +170,7 @@ fn Ranking.refresh(edit self, histories: Map<K, History>, now: MonotonicTime) {
 }
 
 pub spec fn rank_at(known: History, now: MonotonicTime) -> Rank {
-  (known.saving_at(now), known.latest_use)
+  (known.saving_at(now, known.ready_at), known.latest_use)
 }
 
 // In microseconds, since a sum of Durations would be clamped.
@@ -171,7 +179,11 @@ pub spec fn total_saving<K: Key + Copy + Owned>(
   histories: Map<K, History>,
   now: MonotonicTime,
 ) -> Int {
-  keys.sum(key => if histories.get(key) is some(known) { known.saving_at(now).micros() } else { 0 })
+  keys.sum(key => if histories.get(key) is some(known) {
+    known.saving_at(now, known.ready_at).micros()
+  } else {
+    0
+  })
 }
 
 pub spec fn total_size<K: Key + Copy + Owned>(keys: [K], histories: Map<K, History>) -> Int {
