@@ -82,7 +82,7 @@ pub type Planner<K: Key + Copy + Owned> {
   claim @caller.space() == @pool.space_used
   claim every key: K { @caller.held.get(key) == @pool.resource(key) }
   claim every number: Int {
-    if @caller.seen.has(number) { number < @pool.next_id.number }
+    if @caller.seen.has(number) { number < @pool.load_count }
   }
   claim every key, known in @histories {
     @caller.reports.get(key) == Report { size: known.size, startup: known.startup }
@@ -99,7 +99,7 @@ pub type Planner<K: Key + Copy + Owned> {
     if @pool.is_in_use(key) { not @timers.has(key) and not @ranking.has(key) }
   }
   claim every key: K { @lifetimes.priority(key) == @lifetime_end(key) }
-  claim every key: K { @ranking.has(key) == @pool.is_spare(key) }
+  claim every key: K { @ranking.has(key) == @pool.is_evictable(key) }
   claim @ranking.is_fresh(@histories, @now)
   claim every _, known in @histories {
     follows_default_rule(known.schedule.plan, known.gaps.gap_count(), @settings)
@@ -288,7 +288,7 @@ pub fn Planner.end_use(edit self, use: Use<K>, now: MonotonicTime) -> List<Actio
 
     // There's nothing to do until the first stage ends, unless the plan skips that stage.
     @timers.set(use.key, if known.stage_at(@now) is :kept(until) { until } else { @now })
-    if @pool.is_spare(use.key) { @ranking.add(use.key, @now) }
+    if @pool.is_evictable(use.key) { @ranking.add(use.key, @now) }
   }
 
   if @settings.lifetime is some(lifetime)
@@ -725,7 +725,7 @@ spec fn Planner.has_cause(self, key: K, cause: Cause) -> Bool {
   match cause {
     :plan => known.stage_at(@now) is :paused(_) | :expired
     :lifetime => @is_outlived(key, @now)
-    :space => @pool.is_spare(key)
+    :space => @pool.is_evictable(key)
     :request => true
   }
 }

@@ -35,9 +35,14 @@ pub type Use<K: Key + Copy + Owned> {
 
 pub data Loaded { id: LoadId, size: Size, began_at: MonotonicTime, ready_at: MonotonicTime }
 
-// The number and token of each of a key's uses that hasn't ended, under the load that it names,
-// which may since have been lost.
-type OpenUses = Map<LoadId, Set<(Size, Int)>>
+// What tells a use from the others that name its load.
+data UseId { number: Size, token: Int }
+
+fn Use.id(self) -> UseId { UseId { number: @number, token: @token } }
+
+// Each of a key's uses that hasn't ended, under the load that it names, which may since have been
+// lost.
+type OpenUses = Map<LoadId, Set<UseId>>
 
 pub type Pool<K: Key + Copy + Owned> {
   loaded: Map<K, Loaded>,
@@ -49,12 +54,15 @@ pub type Pool<K: Key + Copy + Owned> {
   pub readonly space_in_use: i128,
   pub readonly use_count: Size,
   pub readonly counts: Counts,
-  pub readonly next_id: LoadId,
+  // How many loads and preloads have begun.
+  pub readonly load_count: Size,
+  // The token of the latest use or restore.
+  latest_token: Int,
 }
   claim @space_used == @loaded.values().sum(resource => resource.size)
   claim @space_in_use == total_in_use(@loaded, @open)
   claim @use_count == @counts.warm + @counts.loading + @counts.cold
-  claim every _, resource in @loaded { resource.id.number < @next_id.number }
+  claim every _, resource in @loaded { resource.id.number < @load_count }
   claim every _, loads in @open {
     every _, uses in loads { not uses.is_empty() }
   }
@@ -67,7 +75,8 @@ pub fn Pool.new() -> Pool<K> {
     space_in_use: 0,
     use_count: 0,
     counts: Counts {},
-    next_id: LoadId { number: 0, token: 0 },
+    load_count: 0,
+    latest_token: 0,
   }
 }
 
@@ -96,7 +105,7 @@ pub fn Pool.is_named(self, key: K, id: LoadId) -> Bool {
   claim result == any use: Use<K> { use.key == key and use.load.id == id and @is_open(use) }
 
   prove if @open.get(key) is some(loads) and loads.get(id) is some(uses) {
-    uses.keys().first() is some((number, token))
+    uses.keys().first() is some(UseId { number, token })
       and @is_open(Use { key, start: :cold, load: Load { key, id }, number, token })
   }
 
@@ -104,16 +113,14 @@ pub fn Pool.is_named(self, key: K, id: LoadId) -> Bool {
 }
 
 // Whether the resource may be unloaded for space, and that would free some.
-pub fn Pool.is_spare(self, key: K) -> Bool {
+pub fn Pool.is_evictable(self, key: K) -> Bool {
   claim result == (not @is_in_use(key) and @resource(key) is some(resource) and resource.size > 0)
 
   (@loaded.get(key)?.size else 0) > 0 and not @open.has(key)
 }
 
 pub fn Pool.is_open(self, use: Use<K>) -> Bool {
-  @open.get(use.key) is some(loads)
-    and loads.get(use.load.id) is some(uses)
-    and uses.has((use.number, use.token))
+  @open.get(use.key) is some(loads) and loads.get(use.load.id) is some(uses) and uses.has(use.id())
 }
 
 // Counts a use. If it's cold, its resource begins to load.
@@ -124,9 +131,9 @@ pub fn Pool.begin_use(edit self, key: K, size: Size, startup: Span, now: Monoton
   claim result.number == old @use_count
   claim result.load.key == key
   claim if (old self).id_of(key) is some(id) {
-    result.load.id == id and @next_id.number == old @next_id.number
+    result.load.id == id and @load_count == old @load_count
   } else {
-    result.load.id.number == old @next_id.number and @next_id.number == old @next_id.number + 1
+    result.load.id.number == old @load_count and @load_count == old @load_count + 1
   }
 
   claim @resource(key) == Loaded {
@@ -161,7 +168,7 @@ pub fn Pool.begin_use(edit self, key: K, size: Size, startup: Span, now: Monoton
   number = @use_count
   @use_count += 1
   if not @open.has(key) { @space_in_use += size }
-  @open.get_or_insert(key, Map()).get_or_insert(id, Set()).add((number, token))
+  @open.get_or_insert(key, Map()).get_or_insert(id, Set()).add(UseId { number, token })
   Use { key, start, load: Load { key, id }, number, token }
 }
 
@@ -177,7 +184,7 @@ pub fn Pool.end_use(edit self, use: Use<K>) {
   }
 
   edit loads = @open[use.key]
-  loads[use.load.id].swap_remove((use.number, use.token))
+  loads[use.load.id].swap_remove(use.id())
   if loads[use.load.id].is_empty() { loads.swap_remove(use.load.id) }
   if loads.is_empty() {
     @open.swap_remove(use.key)
@@ -194,7 +201,8 @@ pub fn Pool.preload(
 ) -> LoadId {
   claim @resource(key) == Loaded { id: result, size, began_at, ready_at }
     and @differs_only_at(key, old self)
-  claim result == old @next_id and @next_id.number == result.number + 1
+  claim result == LoadId { number: old @load_count, token: old @latest_token }
+  claim @load_count == result.number + 1
 
   id = @new_id()
   @hold(key, Loaded { id, size, began_at, ready_at })
@@ -214,18 +222,18 @@ pub fn Pool.release(edit self, key: K) -> LoadId? {
 
 // Sets the loads that begin from now on apart from those of any other pool.
 pub fn Pool.draw_token(edit self) -> Int {
-  @next_id.token = Random.below(Int.max_value())
-  @next_id.token
+  @latest_token = Random.below(Int.max_value())
+  @latest_token
 }
 
 fn Pool.new_id(edit self) -> LoadId {
-  id = @next_id
-  @next_id.number += 1
+  id = LoadId { number: @load_count, token: @latest_token }
+  @load_count += 1
   id
 }
 
 fn Pool.hold(edit self, key: K, resource: Loaded) {
-  proved require resource.id.number < @next_id.number
+  proved require resource.id.number < @load_count
 
   growth = resource.size - (@loaded.put(key, resource)?.size else 0)
   @space_used += growth
