@@ -288,14 +288,9 @@ pub fn Planner.end_use(edit self, use: Use<K>, now: MonotonicTime) -> List<Actio
 
     // There's nothing to do until the first stage ends, unless the plan skips that stage.
     @timers.set(use.key, if known.stage_at(@now) is :kept(until) { until } else { @now })
-    if @pool.is_evictable(use.key) { @ranking.add(use.key, @now) }
   }
 
-  if @settings.lifetime is some(lifetime)
-      and @pool.unused_load_began_at(use.key) is some(began_at) {
-    @lifetimes.set(use.key, began_at + lifetime)
-  }
-
+  queue_load(use.key, @pool, @settings, @now, edit @lifetimes, edit @ranking)
   @advance(now)
 }
 
@@ -327,9 +322,7 @@ pub fn Planner.report_lost(edit self, load: Load<K>) {
   claim identical(@histories, old @histories) and identical(@timers, old @timers)
 
   if @pool.id_of(load.key) != load.id { return }
-  @lifetimes.remove(load.key)
-  @ranking.remove(load.key)
-  _ = @pool.release(load.key)
+  _ = release_load(load.key, edit @pool, edit @lifetimes, edit @ranking)
   @caller = proof_only(@caller.lose(load.key))
 }
 
@@ -608,8 +601,7 @@ fn Planner.try_preload(edit self, key: K, saving: Duration, edit actions: List<A
   actions.push(:preload(Load { key, id }))
   @caller = proof_only(@caller.after(:preload(Load { key, id })))
   @timers.set(key, known.expiry())
-  if @settings.lifetime is some(lifetime) { @lifetimes.set(key, @now + lifetime) }
-  if size > 0 { @ranking.add(key, @now) }
+  queue_load(key, @pool, @settings, @now, edit @lifetimes, edit @ranking)
 }
 
 // Frees space for a preload, if the resources that would go are together expected to save less.
@@ -672,12 +664,39 @@ fn Planner.unload(edit self, key: K, cause: Cause, edit actions: List<Action<K>>
     actions == old actions + [Action<K>.unload(Load { key, id })]
   }
 
-  @lifetimes.remove(key)
-  @ranking.remove(key)
-  if @pool.release(key) is some(id) {
+  if release_load(key, edit @pool, edit @lifetimes, edit @ranking) is some(id) {
     actions.push(:unload(Load { key, id }))
     @caller = proof_only(@caller.after(:unload(Load { key, id })))
   }
+}
+
+// Puts a key's load in each queue from which it may now be unloaded. This and release_load take the
+// planner's fields, since its claims don't hold partway through a change.
+fn queue_load<K: Key + Copy + Owned>(
+  key: K,
+  held: Pool<K>,
+  settings: Settings,
+  now: MonotonicTime,
+  edit lifetimes: KeyedQueue<K, MonotonicTime>,
+  edit evictable: Ranking<K>,
+) {
+  if settings.lifetime is some(lifetime) and held.unused_load_began_at(key) is some(began_at) {
+    lifetimes.set(key, began_at + lifetime)
+  }
+
+  if held.is_evictable(key) { evictable.add(key, now) }
+}
+
+// Removes every record of a key's load, and returns which that was, or none if it had none.
+fn release_load<K: Key + Copy + Owned>(
+  key: K,
+  edit held: Pool<K>,
+  edit lifetimes: KeyedQueue<K, MonotonicTime>,
+  edit evictable: Ranking<K>,
+) -> LoadId? {
+  lifetimes.remove(key)
+  evictable.remove(key)
+  held.release(key)
 }
 
 fn Planner.drop_history(edit self, key: K) {
