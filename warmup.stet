@@ -107,7 +107,7 @@ pub type Planner<K: Key + Copy + Owned> {
   claim every _, known in @histories { known.gaps.gap_count() <= @settings.max_gaps }
   claim every method { @budget == old @budget and @settings == old @settings }
   claim every method except [begin_use, record_use, end_use] { @pool.has_same_uses(old @pool) }
-  claim every method except [begin_use, record_use] {
+  claim every method except [begin_use, record_use, catch_up] {
     @caller.waiting_for == (old @caller).waiting_for
   }
   // Only a use records a gap, so nothing else can take a key off the default policy.
@@ -241,6 +241,9 @@ pub fn Planner.begin_use(
     other == key or @gap_count(other) <= (old self).gap_count(other)
   }
 
+  // The use is recorded between advance's two steps, so that it can't be given a load whose
+  // lifetime is over, but keeps one that its plan was about to unload. Each step has its own list,
+  // since the claims have the caller carry out one before the use begins, and the other after.
   @move_to(now)
   unloads = @end_lifetimes()
   spec remaining = @pool
@@ -249,14 +252,7 @@ pub fn Planner.begin_use(
   prove @keeps_all_but_outlived(old self)
   prove @has_none_outlived()
   var actions = List<Action<K>>()
-  wanted = @run_timers(edit actions)
-  @shed_excess(edit actions)
-  if use.start == :cold {
-    actions.push(:load(use.load))
-    @caller = proof_only(@caller.after(:load(use.load)))
-  }
-
-  @preload_all(wanted, edit actions)
+  @catch_up(cold_load: if use.start == :cold { use.load } else { none }, actions: edit actions)
   (use, unloads + actions)
 }
 
@@ -301,9 +297,7 @@ pub fn Planner.advance(edit self, now: MonotonicTime) -> List<Action<K>> {
 
   @move_to(now)
   var actions = @end_lifetimes()
-  wanted = @run_timers(edit actions)
-  @shed_excess(edit actions)
-  @preload_all(wanted, edit actions)
+  @catch_up(cold_load: none, actions: edit actions)
   actions
 }
 
@@ -474,6 +468,29 @@ fn Planner.end_lifetimes(edit self) -> List<Action<K>> {
   }
 
   actions
+}
+
+// Does all else that's due once lifetimes have been ended. A cold use's load comes after the
+// unloads that make room for it, and before any preload.
+fn Planner.catch_up(edit self, take cold_load: Load<K>?, edit actions: List<Action<K>>) {
+  proved require cold_load is not some(load)
+    or (@caller.waiting_for == load and @is_in_use(load.key))
+  claim @caller.waiting_for == if cold_load is none { (old @caller).waiting_for } else { none }
+  claim every key: K {
+    if @is_in_use(key) { @gap_count(key) == (old self).gap_count(key) }
+  }
+
+  claim if (old self).is_safe(old actions) { @is_safe(actions) }
+  claim stays_in_step(old @caller, old actions, @caller, actions)
+
+  wanted = @run_timers(edit actions)
+  @shed_excess(edit actions)
+  if take cold_load is some(load) {
+    @caller = proof_only(@caller.after(:load(load)))
+    actions.push(:load(load))
+  }
+
+  @preload_all(wanted, edit actions)
 }
 
 // Moves each key whose timer is due into the stage that it has reached, and returns those that are
