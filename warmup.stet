@@ -118,11 +118,9 @@ pub type Planner<K: Key + Copy + Owned> {
   }
   // An unload on request needs no other cause, so no other call may pass for one.
   claim every method except [forget] { Planner.unload(cause: :request) never called }
-  // A lost resource may be one that's in use. report_lost claims that it leaves all the others
-  // alone, and the calls that end lifetimes claim that they keep the rest.
-  claim every method except [report_lost, begin_use, end_use, advance, end_lifetimes, unload] {
-    @pool.keeps_those_in_use(old @pool)
-  }
+  // A load that's lost may be one that's in use. report_lost claims that it leaves the others
+  // alone.
+  claim every method except [report_lost] { @keeps_loads_in_use(old self) }
 
 // Which resources go for space is judged in make_room, so nothing may go round it.
 claim never uses Planner.unload except [
@@ -131,6 +129,9 @@ claim never uses Planner.unload except [
   Planner.make_room,
   Planner.forget,
 ]
+
+// A load only goes by an unload or a loss.
+claim never uses Pool.release except [Planner.unload, Planner.report_lost]
 
 // The budget is in the same unit as the sizes that you report, such as bytes or connections.
 pub fn Planner.new(budget: Size, settings: Settings = Settings {}) -> Planner<K> {
@@ -213,8 +214,10 @@ pub fn Planner.begin_use(
   spec ended = (old @lifetimes).keys_up_to(max(old @now, now)).size
 
   claim ended <= result.1.size and (old self).only_end_lifetimes(result.1[..ended], @now)
-  claim @is_safe(result.1[ended..]) and @is_loaded(key) and @caller.waiting_for is none
-  claim @has_none_outlived() and @keeps_all_but_outlived(old self)
+  claim @unloads_none_in_use(result.1[ended..])
+  claim @preloads_within_budget(result.1[ended..]) and @loads_only_for_uses(result.1[ended..])
+  claim @is_loaded(key) and @caller.waiting_for is none
+  claim @has_none_outlived()
   claim identical(
     @caller,
     (old @caller).at(now)
@@ -246,10 +249,8 @@ pub fn Planner.begin_use(
   // since the claims have the caller carry out one before the use begins, and the other after.
   @move_to(now)
   unloads = @end_lifetimes()
-  spec remaining = @pool
   use = @record_use(key, size, startup)
-  prove @pool.keeps_those_in_use(remaining)
-  prove @keeps_all_but_outlived(old self)
+  prove @keeps_loads_in_use(old self)
   prove @has_none_outlived()
   var actions = List<Action<K>>()
   @catch_up(cold_load: if use.start == :cold { use.load } else { none }, actions: edit actions)
@@ -262,10 +263,11 @@ pub fn Planner.end_use(edit self, use: Use<K>, now: MonotonicTime) -> List<Actio
   claim fails == not (old @pool).is_open(use)
   claim @counts() == (old self).counts()
   claim if succeeds {
-    @is_safe(result)
+    @unloads_none_in_use(result)
+      and @preloads_within_budget(result)
+      and @loads_only_for_uses(result)
       and not @pool.is_open(use)
       and @has_none_outlived()
-      and @keeps_all_but_outlived(old self)
       and identical(@caller, (old @caller).at(now).carry_out(result))
   } else {
     identical(self, old self)
@@ -292,8 +294,10 @@ pub fn Planner.end_use(edit self, use: Use<K>, now: MonotonicTime) -> List<Actio
 
 // Returns the actions that have come due. If it's called late, it skips those that no longer help.
 pub fn Planner.advance(edit self, now: MonotonicTime) -> List<Action<K>> {
-  claim @is_safe(result) and identical(@caller, (old @caller).at(now).carry_out(result))
-  claim @has_none_outlived() and @keeps_all_but_outlived(old self)
+  claim @unloads_none_in_use(result)
+  claim @preloads_within_budget(result) and @loads_only_for_uses(result)
+  claim identical(@caller, (old @caller).at(now).carry_out(result))
+  claim @has_none_outlived()
 
   @move_to(now)
   var actions = @end_lifetimes()
@@ -323,8 +327,13 @@ pub fn Planner.report_lost(edit self, load: Load<K>) {
 // Unloads a resource that won't be used again, and drops what was learned about its key.
 pub fn Planner.forget(edit self, key: K) -> List<Action<K>> fails InUse {
   claim fails == (old self).is_in_use(key)
+  claim @pool.differs_only_at(key, old @pool)
   claim if succeeds {
-    @is_safe(result) and not @is_loaded(key) and identical(@caller, (old @caller).carry_out(result))
+    @unloads_none_in_use(result)
+      and @preloads_within_budget(result)
+      and @loads_only_for_uses(result)
+      and not @is_loaded(key)
+      and identical(@caller, (old @caller).carry_out(result))
   } else {
     identical(self, old self)
   }
@@ -445,7 +454,7 @@ fn Planner.end_lifetimes(edit self) -> List<Action<K>> {
 
   claim @has_none_outlived()
   claim result.size == (old @lifetimes).keys_up_to(@now).size
-  claim (old self).only_end_lifetimes(result, @now) and @is_safe(result)
+  claim (old self).only_end_lifetimes(result, @now) and @unloads_none_in_use(result)
   claim identical(@caller, (old @caller).carry_out(result))
   claim identical(@histories, old @histories)
 
@@ -453,7 +462,7 @@ fn Planner.end_lifetimes(edit self) -> List<Action<K>> {
   due = @lifetimes.keys_up_to(@now)
   for at, key in due {
     invariant actions.size == at
-    invariant (old self).only_end_lifetimes(actions, @now) and @is_safe(actions)
+    invariant (old self).only_end_lifetimes(actions, @now) and @unloads_none_in_use(actions)
     invariant identical(@caller, (old @caller).carry_out(actions))
     invariant @pool.has_same_uses(old @pool)
     invariant every other: K {
@@ -480,8 +489,7 @@ fn Planner.catch_up(edit self, take cold_load: Load<K>?, edit actions: List<Acti
     if @is_in_use(key) { @gap_count(key) == (old self).gap_count(key) }
   }
 
-  claim if (old self).is_safe(old actions) { @is_safe(actions) }
-  claim stays_in_step(old @caller, old actions, @caller, actions)
+  claim @keeps_rules_on_actions(old self, old actions, actions)
 
   wanted = @run_timers(edit actions)
   @shed_excess(edit actions)
@@ -501,8 +509,7 @@ fn Planner.run_timers(edit self, edit actions: List<Action<K>>) -> List<K> {
     if @is_in_use(key) { @gap_count(key) == (old self).gap_count(key) }
   }
 
-  claim if (old self).is_safe(old actions) { @is_safe(actions) }
-  claim stays_in_step(old @caller, old actions, @caller, actions)
+  claim @keeps_rules_on_actions(old self, old actions, actions)
 
   var wanted = List<K>()
   due = @timers.keys_up_to(@now)
@@ -529,8 +536,7 @@ fn Planner.run_timer(edit self, key: K, edit actions: List<Action<K>>) -> Bool {
       or identical(@histories.get(other), (old @histories).get(other))
   }
 
-  claim if (old self).is_safe(old actions) { @is_safe(actions) }
-  claim stays_in_step(old @caller, old actions, @caller, actions)
+  claim @keeps_rules_on_actions(old self, old actions, actions)
 
   known = @histories[key]
   if known.may_preload(@now, @settings) and not @pool.is_loaded(key) { return true }
@@ -549,8 +555,7 @@ fn Planner.shed_excess(edit self, edit actions: List<Action<K>>) {
     if @is_loaded(key) { (old self).is_loaded(key) }
   }
 
-  claim if (old self).is_safe(old actions) { @is_safe(actions) }
-  claim stays_in_step(old @caller, old actions, @caller, actions)
+  claim @keeps_rules_on_actions(old self, old actions, actions)
 
   excess = @pool.space_used - @budget
   if excess <= 0 { return }
@@ -561,8 +566,7 @@ fn Planner.shed_excess(edit self, edit actions: List<Action<K>>) {
 // The best goes first, so that no preload displaces another from the same call.
 fn Planner.preload_all(edit self, keys: [K], edit actions: List<Action<K>>) {
   proved require @are_awaited(keys)
-  claim if (old self).is_safe(old actions) { @is_safe(actions) }
-  claim stays_in_step(old @caller, old actions, @caller, actions)
+  claim @keeps_rules_on_actions(old self, old actions, actions)
 
   var ranked = keys.map(key => (ranking.rank_of_preload(@histories[key], @now), key))
   ranked.sort_by(candidate => candidate.0)
@@ -599,8 +603,7 @@ fn Planner.try_preload(edit self, key: K, saving: Duration, edit actions: List<A
     if other != key and @is_loaded(other) { (old self).is_loaded(other) }
   }
 
-  claim if (old self).is_safe(old actions) { @is_safe(actions) }
-  claim stays_in_step(old @caller, old actions, @caller, actions)
+  claim @keeps_rules_on_actions(old self, old actions, actions)
 
   size = @histories[key].size
   if @pool.space_in_use + size <= @budget {
@@ -630,8 +633,7 @@ fn Planner.displace(edit self, space: i128, saving: Duration, edit actions: List
     if @is_loaded(key) { (old self).is_loaded(key) }
   }
 
-  claim if (old self).is_safe(old actions) { @is_safe(actions) }
-  claim stays_in_step(old @caller, old actions, @caller, actions)
+  claim @keeps_rules_on_actions(old self, old actions, actions)
 
   if space <= 0 { return }
   lowest = @ranking.lowest(@histories, @now, space, saving)
@@ -653,8 +655,7 @@ fn Planner.make_room(edit self, keys: [K], space: i128, edit actions: List<Actio
     @is_loaded(key) == ((old self).is_loaded(key) and not keys.has(key))
   }
 
-  claim if (old self).is_safe(old actions) { @is_safe(actions) }
-  claim stays_in_step(old @caller, old actions, @caller, actions)
+  claim @keeps_rules_on_actions(old self, old actions, actions)
 
   for at, key in keys {
     invariant @pool.space_used == old @pool.space_used - total_size(keys[..at], @histories)
@@ -673,8 +674,7 @@ fn Planner.make_room(edit self, keys: [K], space: i128, edit actions: List<Actio
 // Every unload is made here, and its caller has to prove that there's cause for it.
 fn Planner.unload(edit self, key: K, cause: Cause, edit actions: List<Action<K>>) {
   proved require @has_cause(key, cause) and (cause == :lifetime or not @pool.is_in_use(key))
-  claim if (old self).is_safe(old actions) { @is_safe(actions) }
-  claim stays_in_step(old @caller, old actions, @caller, actions)
+  claim @keeps_rules_on_actions(old self, old actions, actions)
   claim not @is_loaded(key) and @pool.differs_only_at(key, old @pool)
   claim if (old self).is_loaded(key) { unloaded(actions) == unloaded(old actions) + [key] }
   claim if (old @pool).id_of(key) is some(id) {
@@ -723,17 +723,53 @@ fn Planner.drop_history(edit self, key: K) {
   @histories.swap_remove(key)
 }
 
-// No action unloads a load that an open use names, or with no lifetime, a key that's in use. A call
-// that preloads ends within the budget.
-spec fn Planner.is_safe(self, actions: [Action<K>]) -> Bool {
-  every action in actions {
-    match action {
-      :unload(load) => not @pool.is_named(load.key, load.id)
-        and (@settings.lifetime is not none or not @pool.is_in_use(load.key))
-      :preload(_) => @pool.space_used <= @budget
-      :load(load) => @pool.is_in_use(load.key)
+// A key that's in use keeps its load, unless no open use names that and its lifetime is over.
+spec fn Planner.keeps_loads_in_use(self, earlier: Planner<K>) -> Bool {
+  every key: K {
+    if @is_in_use(key)
+        and earlier.pool.resource(key) is some(resource)
+        and @pool.id_of(key) != resource.id {
+      not @pool.is_named(key, resource.id)
+        and @settings.lifetime is some(lifetime)
+        and resource.began_at + lifetime <= @now
     }
   }
+}
+
+// No action unloads a load that an open use names, or with no lifetime, a key that's in use.
+spec fn Planner.unloads_none_in_use(self, actions: [Action<K>]) -> Bool {
+  every action in actions {
+    if action is :unload(load) {
+      not @pool.is_named(load.key, load.id)
+        and (@settings.lifetime is not none or not @pool.is_in_use(load.key))
+    }
+  }
+}
+
+// A call that preloads ends within the budget.
+spec fn Planner.preloads_within_budget(self, actions: [Action<K>]) -> Bool {
+  every action in actions {
+    if action is :preload(_) { @pool.space_used <= @budget }
+  }
+}
+
+spec fn Planner.loads_only_for_uses(self, actions: [Action<K>]) -> Bool {
+  every action in actions {
+    if action is :load(load) { @pool.is_in_use(load.key) }
+  }
+}
+
+// What each helper that adds to a call's actions has to keep true of them.
+spec fn Planner.keeps_rules_on_actions(
+  self,
+  earlier: Planner<K>,
+  earlier_actions: [Action<K>],
+  actions: [Action<K>],
+) -> Bool {
+  (if earlier.unloads_none_in_use(earlier_actions) { @unloads_none_in_use(actions) })
+    and (if earlier.preloads_within_budget(earlier_actions) { @preloads_within_budget(actions) })
+    and (if earlier.loads_only_for_uses(earlier_actions) { @loads_only_for_uses(actions) })
+    and stays_in_step(earlier.caller, earlier_actions, @caller, actions)
 }
 
 // Nothing is loaded, in use or counted.
@@ -763,17 +799,6 @@ spec fn Planner.has_cause(self, key: K, cause: Cause) -> Bool {
     :lifetime => @is_outlived(key, @now)
     :space => @pool.is_evictable(key)
     :request => true
-  }
-}
-
-// A key that's in use only loses a load that no open use names, and whose lifetime is over.
-spec fn Planner.keeps_all_but_outlived(self, earlier: Planner<K>) -> Bool {
-  every key: K {
-    if @is_in_use(key) and earlier.pool.resource(key) is some(resource) and not @is_loaded(key) {
-      not @pool.is_named(key, resource.id)
-        and @settings.lifetime is some(lifetime)
-        and resource.began_at + lifetime <= @now
-    }
   }
 }
 

@@ -283,10 +283,3 @@ pub spec fn Pool.has_same_uses_apart_from(self, key: K, earlier: Pool<K>) -> Boo
     other == key or identical(@open.get(other), earlier.open.get(other))
   }
 }
-
-// Each resource that's in use, and was loaded earlier, is still loaded.
-pub spec fn Pool.keeps_those_in_use(self, earlier: Pool<K>) -> Bool {
-  every key: K {
-    if @open.has(key) and earlier.loaded.has(key) { @loaded.has(key) }
-  }
-}
