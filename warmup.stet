@@ -6,7 +6,7 @@
 
 pub module
 
-part src/planner/room
+part src/planner/room, src/planner/timers, src/planner/saves
 
 import bytes { Anywhere, Bytes }
 import ./src/caller { Caller, Report }
@@ -166,40 +166,6 @@ pub fn Planner.restore<K: Key + Copy + Owned + Bytes<Anywhere>>(
   claim if succeeds { result.is_unused(budget, settings) }
 
   Planner<K>.from_saved(save_format.decode<K>(save), age, now, budget, settings)
-}
-
-fn Planner.from_saved(
-  keys: Map<K, SavedKey>,
-  age: Duration,
-  now: MonotonicTime,
-  budget: Size,
-  settings: Settings,
-) -> Planner<K> {
-  claim result.is_unused(budget, settings) and result.now == now
-  claim result.knows_only(keys, age)
-
-  var planner = Planner<K>.new(budget, settings)
-  planner.move_to(now)
-
-  // It may preload before its first use has drawn a token.
-  _ = planner.pool.draw_token()
-  var latest_use = -keys.size
-  for key, saved in keys {
-    invariant planner.is_unused(budget, settings) and planner.now == now
-    invariant planner.knows_only(keys, age)
-
-    known = History.restore(saved, latest_use, age, now, settings)
-    latest_use += 1
-
-    // A key that's due to be forgotten is left out. A preload that's due is left for the next call.
-    next_change = known.next_change(now, settings) else continue
-    planner.timers.set(key, if known.may_preload(now, settings) { now } else { next_change })
-    planner.histories[key] = known
-    planner.caller =
-      proof_only(planner.caller.recall(key, Report { size: saved.size, startup: saved.startup }))
-  }
-
-  planner
 }
 
 // Reports that a resource is being used, which keeps it loaded until you pass the Use to end_use.
@@ -387,31 +353,6 @@ pub fn Planner.is_loaded(self, key: K) -> Bool { @pool.is_loaded(key) }
 
 pub fn Planner.is_in_use(self, key: K) -> Bool { @pool.is_in_use(key) }
 
-fn Planner.saved_keys(self, now: MonotonicTime) -> Map<K, SavedKey> {
-  var order = @histories.map((key, known) => (known.latest_use, key))
-  order.sort_by_int(place => place.0)
-  var keys = Map<K, SavedKey>()
-  for (_, key) in order {
-    known = @histories[key]
-    idle = if @pool.is_in_use(key) { 0s } else { known.idle_at(now) }
-    keys[key] = SavedKey {
-      gaps: known.gaps.in_order(),
-      size: known.size,
-      startup: known.startup,
-      idle,
-    }
-  }
-
-  keys
-}
-
-fn Planner.move_to(edit self, now: MonotonicTime) {
-  claim identical(@caller, (old @caller).at(now))
-
-  @now = max(@now, now)
-  @caller = proof_only(@caller.at(now))
-}
-
 // A key's first use has no gap before it, and nor does one that overlaps another.
 fn Planner.record_use(edit self, key: K, size: Size, startup: Span) -> Use<K> {
   claim identical(@caller, (old @caller).begin_use(result.load, size, startup))
@@ -444,110 +385,6 @@ fn Planner.record_use(edit self, key: K, size: Size, startup: Span) -> Use<K> {
   use = @pool.begin_use(key, size, startup, @now)
   @caller = proof_only(@caller.begin_use(use.load, size, startup))
   use
-}
-
-// Unloads each load whose lifetime is over, unless an open use names it. An idle key's timer
-// becomes due, so that it's tried for a new preload if it's in its window.
-fn Planner.end_lifetimes(edit self) -> List<Action<K>> {
-  claim every key: K {
-    @pool.resource(key)
-      == if (old self).is_outlived(key, @now) { none } else { (old @pool).resource(key) }
-  }
-
-  claim @has_none_outlived()
-  claim result.size == (old @lifetimes).keys_up_to(@now).size
-  claim (old self).only_end_lifetimes(result, @now) and @unloads_none_in_use(result)
-  claim identical(@caller, (old @caller).carry_out(result))
-  claim identical(@histories, old @histories)
-
-  var actions = List<Action<K>>()
-  due = @lifetimes.keys_up_to(@now)
-  for at, key in due {
-    invariant actions.size == at
-    invariant (old self).only_end_lifetimes(actions, @now) and @unloads_none_in_use(actions)
-    invariant identical(@caller, (old @caller).carry_out(actions))
-    invariant @pool.has_same_uses(old @pool)
-    invariant every other: K {
-      @pool.resource(other) == if due[..at].has(other) { none } else { (old @pool).resource(other) }
-    }
-
-    @unload(key, :lifetime, edit actions)
-    if not @pool.is_in_use(key) { @timers.set(key, @now) }
-    prove every other: K {
-      if @pool.is_in_use(other) { not @timers.has(other) }
-    }
-  }
-
-  actions
-}
-
-// Does all else that's due once lifetimes have been ended. A cold use's load comes after the
-// unloads that make room for it, and before any preload.
-fn Planner.catch_up(edit self, take cold_load: Load<K>?, edit actions: List<Action<K>>) {
-  proved require cold_load is not some(load)
-    or (@caller.waiting_for == load and @is_in_use(load.key))
-  claim @caller.waiting_for == if cold_load is none { (old @caller).waiting_for } else { none }
-  claim every key: K {
-    if @is_in_use(key) { @gap_count(key) == (old self).gap_count(key) }
-  }
-
-  claim @keeps_rules_on_actions(old self, old actions, actions)
-
-  wanted = @run_timers(edit actions)
-  @shed_excess(edit actions)
-  if take cold_load is some(load) {
-    @caller = proof_only(@caller.after(:load(load)))
-    actions.push(:load(load))
-  }
-
-  @preload_all(wanted, edit actions)
-}
-
-// Moves each key whose timer is due into the stage that it has reached, and returns those that are
-// due to be preloaded.
-fn Planner.run_timers(edit self, edit actions: List<Action<K>>) -> List<K> {
-  claim @are_awaited(result)
-  claim every key: K {
-    if @is_in_use(key) { @gap_count(key) == (old self).gap_count(key) }
-  }
-
-  claim @keeps_rules_on_actions(old self, old actions, actions)
-
-  var wanted = List<K>()
-  due = @timers.keys_up_to(@now)
-  for at, key in due {
-    invariant @are_awaited(wanted)
-    invariant every earlier in wanted { not due[at..].has(earlier) }
-    invariant @pool.has_same_uses(old @pool)
-
-    if @run_timer(key, edit actions) { wanted.push(key) }
-  }
-
-  wanted
-}
-
-// Returns true if the key is due to be preloaded.
-fn Planner.run_timer(edit self, key: K, edit actions: List<Action<K>>) -> Bool {
-  proved require not @pool.is_in_use(key)
-  claim if result { @is_awaited(key) }
-  claim Planner.unload(cause: :space) never called
-  claim if @is_loaded(key) { (old self).is_loaded(key) }
-  claim @pool.differs_only_at(key, old @pool)
-  claim every other: K {
-    (other == key and not @histories.has(key))
-      or identical(@histories.get(other), (old @histories).get(other))
-  }
-
-  claim @keeps_rules_on_actions(old self, old actions, actions)
-
-  known = @histories[key]
-  if known.may_preload(@now, @settings) and not @pool.is_loaded(key) { return true }
-  next_change = known.next_change(@now, @settings)
-  if known.stage_at(@now) is :paused(_) | :expired { @unload(key, :plan, edit actions) }
-
-  // The timer stays if the resource is lost, so one that's lost in its window isn't loaded again.
-  if next_change is some(time) { @timers.set(key, time) } else { @drop_history(key) }
-  false
 }
 
 // Every unload is made here, and its caller has to prove that there's cause for it.
@@ -593,13 +430,6 @@ fn release_load<K: Key + Copy + Owned>(
   lifetimes.remove(key)
   evictable.remove(key)
   held.release(key)
-}
-
-fn Planner.drop_history(edit self, key: K) {
-  proved require not @is_loaded(key)
-
-  @timers.remove(key)
-  @histories.swap_remove(key)
 }
 
 // A key that's in use keeps its load, unless no open use names that and its lifetime is over.
@@ -651,26 +481,6 @@ spec fn Planner.keeps_rules_on_actions(
     and stays_in_step(earlier.caller, earlier_actions, @caller, actions)
 }
 
-// Nothing is loaded, in use or counted.
-spec fn Planner.is_unused(self, budget: Size, settings: Settings) -> Bool {
-  @budget == budget
-    and @settings == settings
-    and @pool.counts == Counts {}
-    and @pool.space_used == 0
-    and every key: K { not @pool.is_loaded(key) and not @pool.is_in_use(key) }
-}
-
-// Each key that it knows is as the save has it, but older by the age.
-spec fn Planner.knows_only(self, keys: Map<K, SavedKey>, age: Duration) -> Bool {
-  every key, known in @histories {
-    keys.get(key) is some(saved)
-      and known.size == saved.size
-      and known.startup == saved.startup
-      and known.gaps.gap_count() == min(saved.gaps.size, @settings.max_gaps)
-      and known.idle_at(@now) == (if age < 0s { saved.idle } else { saved.idle + age })
-  }
-}
-
 spec fn Planner.has_cause(self, key: K, cause: Cause) -> Bool {
   known = @histories.get(key) else return cause == :request
   match cause {
@@ -696,10 +506,6 @@ spec fn Planner.has_none_outlived(self) -> Bool {
   every key: K { not @is_outlived(key, @now) }
 }
 
-spec fn Planner.only_end_lifetimes(self, actions: [Action<K>], now: MonotonicTime) -> Bool {
-  every action in actions { action is :unload(load) and @is_outlived(load.key, now) }
-}
-
 // The default policy is for just those keys with too few gaps, and no learned plan expires sooner.
 spec fn follows_default_rule(plan: Plan, gap_count: Int, settings: Settings) -> Bool {
   if gap_count < settings.min_gaps {
@@ -710,21 +516,6 @@ spec fn follows_default_rule(plan: Plan, gap_count: Int, settings: Settings) -> 
     plan.policy != :default
       and if plan.policy == :learned { plan.expire_after >= settings.default_keep_alive }
   }
-}
-
-// These are different keys that are all due to be preloaded.
-spec fn Planner.are_awaited(self, keys: [K]) -> Bool {
-  has_no_repeats(keys) and every key in keys { @is_awaited(key) }
-}
-
-// The key is idle and isn't loaded, it's in its preload window, and it would be ready within any
-// lifetime.
-spec fn Planner.is_awaited(self, key: K) -> Bool {
-  known = @histories.get(key) else return false
-  not @pool.is_in_use(key)
-    and not @pool.is_loaded(key)
-    and known.is_in_preload_window(@now)
-    and (@settings.lifetime is not some(lifetime) or known.startup < lifetime)
 }
 
 // A use adds a gap if it ends an idle period.
