@@ -6,7 +6,7 @@
 
 pub module
 
-part src/planner/room, src/planner/timers, src/planner/saves
+part src/planner/room, src/planner/timers, src/planner/saves, src/planner/loads, src/planner/rules
 
 import bytes { Anywhere, Bytes }
 import ./src/caller { Caller, Report }
@@ -352,190 +352,3 @@ pub fn Planner.space_used(self) -> i128 { @pool.space_used }
 pub fn Planner.is_loaded(self, key: K) -> Bool { @pool.is_loaded(key) }
 
 pub fn Planner.is_in_use(self, key: K) -> Bool { @pool.is_in_use(key) }
-
-// A key's first use has no gap before it, and nor does one that overlaps another.
-fn Planner.record_use(edit self, key: K, size: Size, startup: Span) -> Use<K> {
-  claim identical(@caller, (old @caller).begin_use(result.load, size, startup))
-  claim result.key == key and result.load.key == key
-  claim result.number == old @pool.use_count and @is_loaded(key)
-  claim result.start == (old @caller).start_of(key)
-  claim pool.is_counted_once((old self).counts(), @counts(), result.start)
-  claim @gap_count(key) == (old self).gap_count_after_use(key)
-  claim every other: K {
-    other == key or @gap_count(other) == (old self).gap_count(other)
-  }
-
-  claim every use: Use<K> {
-    @pool.is_open(use) == ((old @pool).is_open(use) or use.is_same_as(result))
-  }
-
-  claim @is_in_use(key) and @pool.differs_only_at(key, old @pool)
-  claim @pool.has_same_uses_apart_from(key, old @pool)
-
-  claim @caller.waiting_for == (if result.start == :cold { result.load } else { none })
-
-  @timers.remove(key)
-  @lifetimes.remove(key)
-  @ranking.remove(key)
-  ends_gap = @histories.has(key) and not @pool.is_in_use(key)
-  edit known = @histories.get_or_insert_by(key, () => History.new(@settings, @now))
-  if ends_gap { known.gaps.record(known.idle_at(@now), @settings.max_gaps) }
-  known.set_latest_use(@pool.use_count, size, startup, @settings)
-  if not @pool.is_loaded(key) { known.begin_load(@now) }
-  use = @pool.begin_use(key, size, startup, @now)
-  @caller = proof_only(@caller.begin_use(use.load, size, startup))
-  use
-}
-
-// Every unload is made here, and its caller has to prove that there's cause for it.
-fn Planner.unload(edit self, key: K, cause: Cause, edit actions: List<Action<K>>) {
-  proved require @has_cause(key, cause) and (cause == :lifetime or not @pool.is_in_use(key))
-  claim @keeps_rules_on_actions(old self, old actions, actions)
-  claim not @is_loaded(key) and @pool.differs_only_at(key, old @pool)
-  claim if (old self).is_loaded(key) { unloaded(actions) == unloaded(old actions) + [key] }
-  claim if (old @pool).id_of(key) is some(id) {
-    actions == old actions + [Action<K>.unload(Load { key, id })]
-  }
-
-  if release_load(key, edit @pool, edit @lifetimes, edit @ranking) is some(id) {
-    actions.push(:unload(Load { key, id }))
-    @caller = proof_only(@caller.after(:unload(Load { key, id })))
-  }
-}
-
-// Puts a key's load in each queue from which it may now be unloaded. This and release_load take the
-// planner's fields, since its claims don't hold partway through a change.
-fn queue_load<K: Key + Copy + Owned>(
-  key: K,
-  held: Pool<K>,
-  settings: Settings,
-  now: MonotonicTime,
-  edit lifetimes: KeyedQueue<K, MonotonicTime>,
-  edit evictable: Ranking<K>,
-) {
-  if settings.lifetime is some(lifetime) and held.unused_load_began_at(key) is some(began_at) {
-    lifetimes.set(key, began_at + lifetime)
-  }
-
-  if held.is_evictable(key) { evictable.add(key, now) }
-}
-
-// Removes every record of a key's load, and returns which that was, or none if it had none.
-fn release_load<K: Key + Copy + Owned>(
-  key: K,
-  edit held: Pool<K>,
-  edit lifetimes: KeyedQueue<K, MonotonicTime>,
-  edit evictable: Ranking<K>,
-) -> LoadId? {
-  lifetimes.remove(key)
-  evictable.remove(key)
-  held.release(key)
-}
-
-// A key that's in use keeps its load, unless no open use names that and its lifetime is over.
-spec fn Planner.keeps_loads_in_use(self, earlier: Planner<K>) -> Bool {
-  every key: K {
-    if @is_in_use(key)
-        and earlier.pool.resource(key) is some(resource)
-        and @pool.id_of(key) != resource.id {
-      not @pool.is_named(key, resource.id)
-        and @settings.lifetime is some(lifetime)
-        and resource.began_at + lifetime <= @now
-    }
-  }
-}
-
-// No action unloads a load that an open use names, or with no lifetime, a key that's in use.
-spec fn Planner.unloads_none_in_use(self, actions: [Action<K>]) -> Bool {
-  every action in actions {
-    if action is :unload(load) {
-      not @pool.is_named(load.key, load.id)
-        and (@settings.lifetime is not none or not @pool.is_in_use(load.key))
-    }
-  }
-}
-
-// A call that preloads ends within the budget.
-spec fn Planner.preloads_within_budget(self, actions: [Action<K>]) -> Bool {
-  every action in actions {
-    if action is :preload(_) { @pool.space_used <= @budget }
-  }
-}
-
-spec fn Planner.loads_only_for_uses(self, actions: [Action<K>]) -> Bool {
-  every action in actions {
-    if action is :load(load) { @pool.is_in_use(load.key) }
-  }
-}
-
-// What each helper that adds to a call's actions has to keep true of them.
-spec fn Planner.keeps_rules_on_actions(
-  self,
-  earlier: Planner<K>,
-  earlier_actions: [Action<K>],
-  actions: [Action<K>],
-) -> Bool {
-  (if earlier.unloads_none_in_use(earlier_actions) { @unloads_none_in_use(actions) })
-    and (if earlier.preloads_within_budget(earlier_actions) { @preloads_within_budget(actions) })
-    and (if earlier.loads_only_for_uses(earlier_actions) { @loads_only_for_uses(actions) })
-    and stays_in_step(earlier.caller, earlier_actions, @caller, actions)
-}
-
-spec fn Planner.has_cause(self, key: K, cause: Cause) -> Bool {
-  known = @histories.get(key) else return cause == :request
-  match cause {
-    :plan => known.stage_at(@now) is :paused(_) | :expired
-    :lifetime => @is_outlived(key, @now)
-    :space => @pool.is_evictable(key)
-    :request => true
-  }
-}
-
-// When the caller's load is due to be unloaded, if there's a lifetime and no open use names it.
-spec fn Planner.lifetime_end(self, key: K) -> MonotonicTime? {
-  resource = try @caller.held.get(key)
-  if @pool.is_named(key, resource.id) { return none }
-  resource.began_at + (try @settings.lifetime)
-}
-
-spec fn Planner.is_outlived(self, key: K, now: MonotonicTime) -> Bool {
-  @lifetime_end(key) is some(end) and end <= now
-}
-
-spec fn Planner.has_none_outlived(self) -> Bool {
-  every key: K { not @is_outlived(key, @now) }
-}
-
-// The default policy is for just those keys with too few gaps, and no learned plan expires sooner.
-spec fn follows_default_rule(plan: Plan, gap_count: Int, settings: Settings) -> Bool {
-  if gap_count < settings.min_gaps {
-    plan.policy == :default
-      and plan.pause is none
-      and plan.expire_after == settings.default_keep_alive
-  } else {
-    plan.policy != :default
-      and if plan.policy == :learned { plan.expire_after >= settings.default_keep_alive }
-  }
-}
-
-// A use adds a gap if it ends an idle period.
-spec fn Planner.gap_count_after_use(self, key: K) -> Int {
-  ends_gap = @histories.has(key) and not @pool.is_in_use(key)
-  min(@gap_count(key) + (if ends_gap { 1 } else { 0 }), @settings.max_gaps)
-}
-
-spec fn Planner.has_no_new_gaps(self, earlier: Planner<K>) -> Bool {
-  every key: K { @gap_count(key) <= earlier.gap_count(key) }
-}
-
-// A helper moved the caller on by just the actions that it added to the list.
-spec fn stays_in_step<K: Key + Copy + Owned>(
-  before: Caller<K>,
-  earlier: [Action<K>],
-  after: Caller<K>,
-  actions: [Action<K>],
-) -> Bool {
-  every first: Caller<K> {
-    if identical(first.carry_out(earlier), before) { identical(first.carry_out(actions), after) }
-  }
-}
