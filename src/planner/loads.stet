@@ -1,4 +1,4 @@
-// How the planner's records change as a load is used, is left idle and goes.
+// How the planner's records change as a load begins, is used and goes.
 
 part of warmup
 
@@ -34,6 +34,26 @@ fn Planner.record_use(edit self, key: K, size: Size, startup: Span) -> Use<K> {
   use = @pool.begin_use(key, size, startup, @now)
   @caller = proof_only(@caller.begin_use(use.load, size, startup))
   use
+}
+
+// Every preload is made here, and its caller has to prove that it's due and that it fits.
+fn Planner.preload(edit self, key: K, edit actions: List<Action<K>>) {
+  proved require @is_awaited(key) and @pool.space_used + @histories[key].size <= @budget
+  claim @pool.differs_only_at(key, old @pool)
+  claim unloaded(actions) == unloaded(old actions)
+  claim every other: K {
+    other == key or identical(@histories.get(other), (old @histories).get(other))
+  }
+
+  claim @keeps_rules_on_actions(old self, old actions, actions)
+
+  edit known = @histories[key]
+  known.begin_load(@now)
+  id = @pool.preload(key, known.size, @now, known.ready_at)
+  actions.push(:preload(Load { key, id }))
+  @caller = proof_only(@caller.after(:preload(Load { key, id })))
+  @timers.set(key, known.expiry())
+  queue_load(key, @pool, @settings, @now, edit @lifetimes, edit @ranking)
 }
 
 // Every unload is made here, and its caller has to prove that there's cause for it.

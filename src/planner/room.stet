@@ -64,18 +64,11 @@ fn Planner.try_preload(edit self, key: K, saving: Duration, edit actions: List<A
     @displace(@pool.space_used + size - @budget, saving, edit actions)
   }
 
-  if @pool.space_used + size > @budget {
+  if @pool.space_used + size <= @budget {
+    @preload(key, edit actions)
+  } else {
     @timers.set(key, @histories[key].next_try(@now))
-    return
   }
-
-  edit known = @histories[key]
-  known.begin_load(@now)
-  id = @pool.preload(key, size, @now, known.ready_at)
-  actions.push(:preload(Load { key, id }))
-  @caller = proof_only(@caller.after(:preload(Load { key, id })))
-  @timers.set(key, known.expiry())
-  queue_load(key, @pool, @settings, @now, edit @lifetimes, edit @ranking)
 }
 
 // Frees space for a preload, if the resources that would go are together expected to save less.
