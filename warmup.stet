@@ -6,7 +6,7 @@
 
 pub module
 
-part src/planner/room, src/planner/timers, src/planner/saves, src/planner/loads, src/planner/rules
+part src/planner/loads, src/planner/room, src/planner/rules, src/planner/saves, src/planner/timers
 
 import bytes { Anywhere, Bytes }
 import ./src/caller { Caller, Report }
@@ -96,7 +96,7 @@ pub type Planner<K: Key + Copy + Owned> {
         and known.size == resource.size
     }
   }
-  // Every unload comes from one of these three, and only the last can hold a key that's in use.
+  // Of the three queues that bring unloads, only `lifetimes` can hold a key that's in use.
   claim every key: K {
     if @pool.is_in_use(key) { not @timers.has(key) and not @ranking.has(key) }
   }
@@ -113,15 +113,16 @@ pub type Planner<K: Key + Copy + Owned> {
     @caller.waiting_for == (old @caller).waiting_for
   }
   // Only a use records a gap, so nothing else can take a key off the default policy.
-  claim every method except [begin_use, record_use] { @has_no_new_gaps(old self) }
+  claim every method except [begin_use, record_use] {
+    @has_no_new_gaps(old self) and @keeps_gaps_of_keys_in_use(old self)
+  }
   // Only the passing of time leaves an unused load past its lifetime.
   claim every method except [move_to] {
     if (old self).has_none_outlived() { @has_none_outlived() }
   }
   // An unload on request needs no other cause, so no other call may pass for one.
   claim every method except [forget] { Planner.unload(cause: :request) never called }
-  // A load that's lost may be one that's in use. report_lost claims that it leaves the others
-  // alone.
+  // A lost load may be one that's in use. report_lost claims that it leaves the others alone.
   claim every method except [report_lost] { @keeps_loads_in_use(old self) }
 
 // Which resources go for space is judged in make_room, so nothing may go round it.
@@ -218,10 +219,17 @@ pub fn Planner.begin_use(
   @move_to(now)
   unloads = @end_lifetimes()
   use = @record_use(key, size, startup)
+  prove if (old self).is_outlived(key, @now) and (old @pool).resource(key) is some(outlived) {
+    use.load.id != outlived.id and not @pool.is_named(key, outlived.id)
+  }
+
   prove @keeps_loads_in_use(old self)
   prove @has_none_outlived()
+  spec caller_with_use = @caller
   var actions = List<Action<K>>()
   @catch_up(cold_load: if use.start == :cold { use.load } else { none }, actions: edit actions)
+  prove identical(@caller, caller_with_use.carry_out(actions))
+  prove (unloads + actions)[..ended] == unloads and (unloads + actions)[ended..] == actions
   (use, unloads + actions)
 }
 

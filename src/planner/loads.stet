@@ -8,6 +8,7 @@ fn Planner.record_use(edit self, key: K, size: Size, startup: Span) -> Use<K> {
   claim result.key == key and result.load.key == key
   claim result.number == old @pool.use_count and @is_loaded(key)
   claim result.start == (old @caller).start_of(key)
+  claim if result.start == :cold { result.load.id.number == old @pool.load_count }
   claim pool.is_counted_once((old self).counts(), @counts(), result.start)
   claim @gap_count(key) == (old self).gap_count_after_use(key)
   claim every other: K {
@@ -39,7 +40,11 @@ fn Planner.record_use(edit self, key: K, size: Size, startup: Span) -> Use<K> {
 // Every preload is made here, and its caller has to prove that it's due and that it fits.
 fn Planner.preload(edit self, key: K, edit actions: List<Action<K>>) {
   proved require @is_awaited(key) and @pool.space_used + @histories[key].size <= @budget
-  claim @pool.differs_only_at(key, old @pool)
+  claim @pool.space_used == old @pool.space_used + (old @histories)[key].size
+  claim every other: K {
+    @is_loaded(other) == (other == key or (old self).is_loaded(other))
+  }
+
   claim unloaded(actions) == unloaded(old actions)
   claim every other: K {
     other == key or identical(@histories.get(other), (old @histories).get(other))

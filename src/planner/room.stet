@@ -59,6 +59,8 @@ fn Planner.try_preload(edit self, key: K, saving: Duration, edit actions: List<A
 
   claim @keeps_rules_on_actions(old self, old actions, actions)
 
+  // What doesn't fit beside the resources in use can't fit beside them all.
+  prove @pool.space_in_use <= @pool.space_used
   size = @histories[key].size
   if @pool.space_in_use + size <= @budget {
     @displace(@pool.space_used + size - @budget, saving, edit actions)

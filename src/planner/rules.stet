@@ -7,12 +7,13 @@ part of warmup
 // A key that's in use keeps its load, unless no open use names that and its lifetime is over.
 spec fn Planner.keeps_loads_in_use(self, earlier: Planner<K>) -> Bool {
   every key: K {
-    if @is_in_use(key)
-        and earlier.pool.resource(key) is some(resource)
-        and @pool.id_of(key) != resource.id {
-      not @pool.is_named(key, resource.id)
-        and @settings.lifetime is some(lifetime)
-        and resource.began_at + lifetime <= @now
+    if @is_in_use(key) and earlier.pool.resource(key) is some(before) {
+      (@pool.resource(key) is some(after)
+          and after.id == before.id
+          and after.began_at == before.began_at)
+        or (not @pool.is_named(key, before.id)
+          and @settings.lifetime is some(lifetime)
+          and before.began_at + lifetime <= @now)
     }
   }
 }
@@ -106,4 +107,10 @@ spec fn Planner.gap_count_after_use(self, key: K) -> Int {
 
 spec fn Planner.has_no_new_gaps(self, earlier: Planner<K>) -> Bool {
   every key: K { @gap_count(key) <= earlier.gap_count(key) }
+}
+
+spec fn Planner.keeps_gaps_of_keys_in_use(self, earlier: Planner<K>) -> Bool {
+  every key: K {
+    if @is_in_use(key) { @gap_count(key) == earlier.gap_count(key) }
+  }
 }

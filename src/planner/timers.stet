@@ -50,10 +50,6 @@ fn Planner.catch_up(edit self, take cold_load: Load<K>?, edit actions: List<Acti
   proved require cold_load is not some(load)
     or (@caller.waiting_for == load and @is_in_use(load.key))
   claim @caller.waiting_for == if cold_load is none { (old @caller).waiting_for } else { none }
-  claim every key: K {
-    if @is_in_use(key) { @gap_count(key) == (old self).gap_count(key) }
-  }
-
   claim @keeps_rules_on_actions(old self, old actions, actions)
 
   wanted = @run_timers(edit actions)
@@ -70,10 +66,6 @@ fn Planner.catch_up(edit self, take cold_load: Load<K>?, edit actions: List<Acti
 // due to be preloaded.
 fn Planner.run_timers(edit self, edit actions: List<Action<K>>) -> List<K> {
   claim @are_awaited(result)
-  claim every key: K {
-    if @is_in_use(key) { @gap_count(key) == (old self).gap_count(key) }
-  }
-
   claim @keeps_rules_on_actions(old self, old actions, actions)
 
   var wanted = List<K>()
@@ -114,7 +106,7 @@ fn Planner.run_timer(edit self, key: K, edit actions: List<Action<K>>) -> Bool {
 }
 
 fn Planner.drop_history(edit self, key: K) {
-  proved require not @is_loaded(key)
+  proved require not @is_loaded(key) and not @is_in_use(key)
 
   @timers.remove(key)
   @histories.swap_remove(key)
