@@ -22,7 +22,6 @@
 ## Other rules
 
 ### Time and wakes
-- A time that's earlier than one already given counts as that later time.
 - Nothing happens between calls. A use that arrives while its plan's unload is overdue is warm,
   unless the load's lifetime is over too. A late call skips a pause or a preload that it has missed.
 - A wake may bring no actions. An idle key has one at the end of each stage of its plan, even if

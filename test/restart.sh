@@ -1,18 +1,28 @@
 #!/bin/sh
-# Restores saves in later runs of a program that imports the package, starting with README.md's.
+# Runs README.md's examples as it says to, and then restores another program's save in a later run.
 set -eu
 
 package=$PWD
 work=$(mktemp -d)
 trap 'rm -rf "$work"' EXIT
 cd "$work"
-stet new program tool empty
-cd program
-echo "  may edit warmup.save" >> package.stet
-stet add "$package" local/warmup
-echo "  may use Random" >> package.stet
 
-sed -n '/^```stet file=restart.stet$/,/^```$/p' "$package/README.md" | sed '1d;$d' > src/main.stet
+# Prints README.md's block of code that has this label.
+block() {
+  sed -n '/^```'"$1"'$/,/^```$/p' "$package/README.md" | sed '1d;$d'
+}
+
+block sh | sed 's/DIR/"$package"/' > setup.sh
+. ./setup.sh
+block stet > src/main.stet
+block text > expected.txt
+stet run > printed.txt
+tail -n 4 printed.txt | diff expected.txt -
+
+block "text file=package.stet" > grant.txt
+sed '/^limits src\/main.stet$/r grant.txt' package.stet > granted.txt
+mv granted.txt package.stet
+block "stet file=restart.stet" > src/main.stet
 stet build src/main.stet --dev -o example
 {
   ./example
