@@ -81,7 +81,7 @@ fn Planner.run_timers(edit self, edit actions: List<Action<K>>) -> List<K> {
   wanted
 }
 
-// Returns true if the key is due to be preloaded.
+// Returns true if the key is due to be preloaded. It may forget the key, but changes no history.
 fn Planner.run_timer(edit self, key: K, edit actions: List<Action<K>>) -> Bool {
   proved require not @pool.is_in_use(key)
   claim if result { @is_awaited(key) }
