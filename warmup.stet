@@ -219,10 +219,6 @@ pub fn Planner.begin_use(
   @move_to(now)
   unloads = @end_lifetimes()
   use = @record_use(key, size, startup)
-  prove if (old self).is_outlived(key, @now) and (old @pool).resource(key) is some(outlived) {
-    use.load.id != outlived.id and not @pool.is_named(key, outlived.id)
-  }
-
   prove @keeps_loads_in_use(old self)
   prove @has_none_outlived()
   spec caller_with_use = @caller

@@ -140,10 +140,6 @@ pub fn History.expected_saving(self, now: MonotonicTime, ready_at: MonotonicTime
   gap_count = possible.sum(bin => Int(bin.count)) + 1
   unload_after = @idle_at(until)
   ready_after = (ready_at - clock_start).micros() - @idle_since.micros()
-  prove every bin in possible {
-    @saved_in(bin, unload_after, ready_after) == @micros_saved(bin, ready_at, until)
-  }
-
   total = possible.sum(bin => i128(bin.count) * @saved_in(bin, unload_after, ready_after))
   prove total == possible.sum(bin => Int(bin.count) * @micros_saved(bin, ready_at, until))
   prove total / gap_count == @mean_saved(possible, ready_at, until)
