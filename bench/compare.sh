@@ -26,11 +26,18 @@ cp "$benchmark" "$work/package/$benchmark"
 build "$work/package" "$work/before"
 build . "$work/after"
 
-# The arguments are a program and its own arguments.
+# The arguments are a program and its own arguments. Maps hash their keys differently in each run,
+# and an unlucky one can take 5% more, so this gives the least of three.
 count_instructions() {
-  valgrind --tool=cachegrind --cache-sim=no --log-file="$work/log.txt" \
-    --cachegrind-out-file="$work/counts.txt" "$@" > /dev/null
-  awk '$1 == "summary:" { print $2 }' "$work/counts.txt"
+  runs=
+  for run in 1 2 3; do
+    valgrind --tool=cachegrind --cache-sim=no --log-file=/dev/null \
+      --cachegrind-out-file="$work/counts.$run" "$@" > /dev/null &
+    runs="$runs $!"
+  done
+
+  for run in $runs; do wait "$run" || exit 1; done
+  awk '$1 == "summary:" { print $2 }' "$work"/counts.* | sort -n | head -n 1
 }
 
 before=$(count_instructions "$work/before" "$@")
