@@ -46,8 +46,9 @@ pub data Pause { unload_after: Duration, preload_after: Duration }
 // expected. The plan may keep a loaded resource for longer.
 pub data Schedule { plan: Plan, window_end: Duration = 0s }
 
-// A stretch of idle time in which almost no gaps ended.
-type Quiet { start: Duration, end: Duration }
+// A stretch of idle time in which almost no gaps ended. It holds its length and not its end, since
+// each use compares a length for every bin.
+type Quiet { start: Duration, length: Duration }
 
 // A quiet stretch that makes a key regular, and its longest gap, outliers aside.
 type Pattern { quiet: Quiet, longest: Duration }
@@ -59,7 +60,10 @@ type QuietSearch {
   end_bin: Int = 0,
   gaps_before_start: Int = 0,
   gaps_before_end: Int = 0,
-  longest_found: Quiet? = none,
+  // That stretch begins as the bin before `start_bin` ends.
+  start: Duration = 0s,
+  // This is empty at first, which is too short to make any key regular.
+  longest_found: Quiet = Quiet { start: 0s, length: 0s },
 }
 
 pub fn default_plan(settings: Settings) -> Plan {
@@ -85,7 +89,7 @@ fn learn(gaps: Histogram, startup: Span, settings: Settings) -> Schedule? {
   outliers = (gaps.gap_count() * settings.outlier_percent + 50) / 100
   Pattern { quiet, longest } = try first_pattern(gaps, outliers)
   unload_after = quiet.start + margin(quiet.start, settings)
-  preload_after = quiet.end - margin(quiet.end, settings) - startup
+  preload_after = quiet.end() - margin(quiet.end(), settings) - startup
 
   // A pause that's no longer than the load that ends it would cost more than it saves.
   is_worthwhile = preload_after - unload_after > startup
@@ -108,15 +112,15 @@ fn learn(gaps: Histogram, startup: Span, settings: Settings) -> Schedule? {
 fn first_pattern(gaps: Histogram, most_outliers: Int) -> Pattern? {
   var search = QuietSearch {}, kept_count = 0
   for last_kept, bin in gaps.bins {
-    // With any more outliers than this, the bin would be set aside too.
-    outliers = min(most_outliers, gaps.gap_count() - kept_count - 1)
     kept_count += bin.count
     set_aside_count = gaps.gap_count() - kept_count
-    if set_aside_count > outliers { continue }
+    if set_aside_count > most_outliers { continue }
 
+    // With any more outliers than this, the bin would be set aside too.
+    outliers = min(most_outliers, set_aside_count + bin.count - 1)
     search.try_new_stretches(gaps.bins[..=last_kept], kept_count, outliers)
-    quiet = search.longest_found else continue
-    if quiet.length() >= percent_of(bin.end(), min_quiet_percent) {
+    quiet = search.longest_found
+    if quiet.length >= percent_of(bin.end(), min_quiet_percent) {
       return Pattern { quiet, longest: bin.end() }
     }
   }
@@ -134,21 +138,19 @@ fn QuietSearch.try_new_stretches(edit self, bins: [Bin], gap_count: Int, outlier
       decreases bins.size - @start_bin
 
       @gaps_before_start += bins[@start_bin].count
+      @start = bins[@start_bin].end()
       @start_bin += 1
     }
 
-    start = if @start_bin == 0 { 0s } else { bins[@start_bin - 1].end() }
-    quiet = Quiet { start, end: bins[@end_bin].start() }
-    if @longest_found is not some(longest) or quiet.length() > longest.length() {
-      @longest_found = quiet
-    }
+    quiet = Quiet { start: @start, length: bins[@end_bin].start() - @start }
+    if quiet.length > @longest_found.length { @longest_found = quiet }
 
     @gaps_before_end += bins[@end_bin].count
     @end_bin += 1
   }
 }
 
-fn Quiet.length(self) -> Duration { @end - @start }
+fn Quiet.end(self) -> Duration { @start + @length }
 
 fn margin(time: Duration, settings: Settings) -> Duration {
   max(percent_of(time, settings.margin_percent), settings.min_margin)

@@ -88,6 +88,11 @@ test "it takes a quiet stretch of 40% to make a pattern" {
 }
 
 // Ties are rare, as the bins grow. These are from 1ms to 6.034ms, and from 6.335ms to 11.369ms.
+test "even the shortest gaps show no pattern without a quiet stretch" {
+  gaps = List.filled(each(1, 4, 100), 0s)
+  expect plan_of(gaps, settings: Settings { min_gaps: 1 }).policy == :irregular
+}
+
 test "of two quiet stretches of the same length, the earlier is used" {
   gaps = List.filled(5, 0s) + [6034us] + List.filled(4, 11369us)
   plan = plan_of(gaps, 0s, Settings { outlier_percent: 0, margin_percent: 0, min_margin: 0s })
