@@ -126,7 +126,13 @@ pub fn History.next_try(self, now: MonotonicTime) -> MonotonicTime {
 
 // The startup time that a load which is ready at this time is expected to save. It only saves any
 // if the next use comes before the plan unloads it anyway.
-pub fn History.expected_saving(self, now: MonotonicTime, ready_at: MonotonicTime) -> Duration {
+//
+// It's inline because making room asks it of many keys, and most return before the sums.
+pub inline fn History.expected_saving(
+  self,
+  now: MonotonicTime,
+  ready_at: MonotonicTime,
+) -> Duration {
   claim result == @saving_at(now, ready_at)
 
   (:kept(until) | :awaited(until)) = @stage_at(now) else return 0s
